@@ -1,0 +1,18 @@
+# Notes
+
+## Open questions about the spec
+- **Do a removed item's answers still count?** Here they do. If A beat B and B beat C, then A beats
+  C after B has left, and a chain may name B. Otherwise a removal would widen other items' bounds.
+- **Is a key that comes back the same item?** Here it is. `put_back` returns it with all that was
+  known of it, and `add` refuses the key, so that a revised essay can't inherit the old one's answers.
+- **Can an accepted answer be taken back?** The spec doesn't say so, and the first answer wins.
+
+## Rules that must always hold
+1. The settled order agrees with every answer that was accepted.
+2. Nobody is asked a question whose answer follows from earlier answers.
+3. Nobody is asked the same question twice.
+4. An answer is refused just when it contradicts earlier ones. The refusal shows a chain of accepted
+   answers that it conflicts with, and changes nothing.
+5. Nothing that's known is lost or made up, however late an answer comes and whoever settles or leaves.
+6. An item's best and worst rank are exactly the best and worst that it could still take.
+7. Every item settles if the questions get answered.
