@@ -1,0 +1,91 @@
+// All that follows from the answers so far, about items that are numbered from 0.
+//
+// It's worked out as each answer arrives, and kept as one bit for each pair of items. So a pair is
+// looked up in constant time, and what's known doesn't depend on which items are still being
+// ranked.
+import bitset { BitSet }
+
+// How one item compares with another. An item that beats another comes before it.
+pub type Verdict = beats | ties | loses_to
+
+pub type Id = Size
+
+// An answer, turned so that the item that didn't lose comes first.
+pub data Link { upper: Id, lower: Id, is_tie: Bool }
+
+pub fn Link.of(first: Id, verdict: Verdict, second: Id) -> Link {
+  match verdict {
+    :beats => Link { upper: first, lower: second, is_tie: false }
+    :ties => Link { upper: min(first, second), lower: max(first, second), is_tie: true }
+    :loses_to => Link { upper: second, lower: first, is_tie: false }
+  }
+}
+
+pub fn Link.verdict(self) -> Verdict {
+  if @is_tie { :ties } else { :beats }
+}
+
+// An item's row has the items that it's known to beat or tie, including itself.
+pub type Knowledge { rows: List<BitSet>, pub readonly links: List<Link> }
+
+pub fn Knowledge.new() -> Knowledge { Knowledge { rows: [], links: [] } }
+
+pub fn Knowledge.size(self) -> Size { @rows.size }
+
+// Adds an item about which nothing is known yet.
+pub fn Knowledge.add_item(edit self) -> Id {
+  id = @rows.size
+  var row = BitSet.new()
+  row.add(id)
+  @rows.push(row)
+  id
+}
+
+// Whether the first item is known to beat or tie the second.
+pub fn Knowledge.is_at_least(self, first: Id, second: Id) -> Bool {
+  first < @rows.size and @rows[first].has(second)
+}
+
+pub fn Knowledge.is_known(self, first: Id, second: Id) -> Bool {
+  @is_at_least(first, second) or @is_at_least(second, first)
+}
+
+// Returns none if the answers so far leave it open.
+pub fn Knowledge.verdict(self, first: Id, second: Id) -> Verdict? {
+  match (@is_at_least(first, second), @is_at_least(second, first)) {
+    (true, true) => :ties
+    (true, false) => :beats
+    (false, true) => :loses_to
+    (false, false) => none
+  }
+}
+
+pub fn Knowledge.contradicts(self, link: Link) -> Bool {
+  @verdict(link.upper, link.lower) is some(known) and known != link.verdict()
+}
+
+// Records an answer and all that follows from it.
+pub fn Knowledge.learn(edit self, link: Link) {
+  require link.upper < @size(), link.lower < @size(), not @contradicts(link)
+
+  if @is_known(link.upper, link.lower) {
+    // It adds nothing, but it may be the shortest way to explain a refusal.
+    _ = @links.push_unique(link)
+    return
+  }
+
+  connect(edit @rows, link.upper, link.lower)
+  if link.is_tie { connect(edit @rows, link.lower, link.upper) }
+  @links.push(link)
+}
+
+// Makes everything that's at least `upper` at least everything that `lower` is.
+fn connect(edit rows: [BitSet], upper: Id, lower: Id) {
+  require lower < rows.size
+
+  below = copy rows[lower]
+  for edit row in rows {
+    // A row that has `lower` already has all that's below it.
+    if row.has(upper) and not row.has(lower) { row.add_all(below) }
+  }
+}
