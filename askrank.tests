@@ -1,0 +1,63 @@
+// Each letter is an item.
+fn ranking_of(letters: Str) -> Ranking<Char> {
+  var ranking = Ranking<Char>.new()
+  for letter in letters.chars { ranking.add(letter) }
+  ranking
+}
+
+// Reads answers that are written like "a>b b=c d<c", where a>b means that a beats b.
+fn answers(text: Str) -> List<Answer<Char>> {
+  text.words().map(word => {
+    [first, sign, second] = word.char_list() else panic("an answer has three characters")
+    verdict: Verdict = match sign {
+      '>' => :beats
+      '=' => :ties
+      else => :loses_to
+    }
+
+    Answer { first, verdict, second }
+  })
+}
+
+fn tell(edit ranking: Ranking<Char>, text: Str) {
+  for answer in answers(text) { ranking.answer(answer.first, answer.verdict, answer.second) }
+}
+
+// Returns the chain that an answer is refused with, or none if it's accepted.
+fn conflict(edit ranking: Ranking<Char>, text: Str) -> List<Answer<Char>>? {
+  tell(edit ranking, text) catch :contradicts(chain) { return chain }
+  none
+}
+
+test "a contradiction is refused with the chain that it conflicts with" {
+  var ranking = ranking_of("abcde")
+  tell(edit ranking, "d<c c=b a>e a>b")
+  before = ranking
+  expect conflict(edit ranking, each("d>a", "a<d", "a=d", "d=a")) == answers("a>b b=c c>d")
+  expect ranking == before
+}
+
+test "items that are known to tie can't be told apart later" {
+  var ranking = ranking_of("abc")
+  tell(edit ranking, "a=b c=b")
+  expect conflict(edit ranking, "c>a") == answers("c=b b=a")
+}
+
+test "an answer that was already known is accepted, and can shorten a chain" {
+  var ranking = ranking_of("abc")
+  tell(edit ranking, "a>b b>c a>c a>c")
+  expect conflict(edit ranking, "c>a") == answers("a>c")
+}
+
+test "a key is added once, and an answer needs two different keys that were added" {
+  var ranking = ranking_of("ab")
+  expect ranking.add('a') fails :already_added('a')
+  expect ranking.answer('a', :beats, 'z') fails :never_added('z')
+  expect ranking.answer('a', each(Verdict.all), 'a') fails :compared_with_itself('a')
+  expect ranking.verdict('a', 'z') is none
+}
+
+test "a refusal reads as a sentence" {
+  refusal: Refusal<Char> = :contradicts(answers("a>b b=c"))
+  expect "{refusal}" == "it contradicts earlier answers: a beats b, b ties c"
+}
