@@ -2,14 +2,19 @@
 
 pub module
 
+import ./board { Board }
 import ./chains
-import ./knowledge { Id, Knowledge, Link }
+import ./knowledge { Id, Link }
 
 // `:beats`, `:ties` or `:loses_to`. An item that beats another comes before it.
 pub type Verdict = knowledge.Verdict
 
 // Reads as a sentence, as in "first beats second".
 pub data Answer<K: Owned> { first: K, verdict: Verdict, second: K }
+
+// The nearest settled items that an item is known to come after and before. A side is none if no
+// settled item is known to be there.
+pub data Bounds<K: Owned> { after: K?, before: K? }
 
 // Why a call was refused. A call that's refused changes nothing.
 pub type Refusal<K: Owned> =
@@ -38,13 +43,14 @@ Refusal<K: Owned + Shown> is Shown {
 }
 
 // A key stands for one item for good, so an item that has been revised needs a new key.
-pub type Ranking<K: Key + Copy + Owned> { keys: List<K>, ids: Map<K, Id>, knowledge: Knowledge }
+pub type Ranking<K: Key + Copy + Owned> { keys: List<K>, ids: Map<K, Id>, board: Board }
 
-pub fn Ranking.new() -> Ranking<K> { Ranking { keys: [], ids: Map(), knowledge: Knowledge.new() } }
+pub fn Ranking.new() -> Ranking<K> { Ranking { keys: [], ids: Map(), board: Board.new() } }
 
+// Adds an item, which is pending until it's known against every settled one.
 pub fn Ranking.add(edit self, take key: K) fails Refusal<K> {
   if @ids.has(key) { fail :already_added(key) }
-  @ids[key] = @knowledge.add_item()
+  @ids[key] = @board.add()
   @keys.push(key)
 }
 
@@ -52,20 +58,43 @@ pub fn Ranking.add(edit self, take key: K) fails Refusal<K> {
 pub fn Ranking.answer(edit self, first: K, verdict: Verdict, second: K) fails Refusal<K> {
   link = Link.of(@id_of(first), verdict, @id_of(second))
   if link.upper == link.lower { fail :compared_with_itself(first) }
-  if @knowledge.contradicts(link) { fail :contradicts(@chain_between(link.upper, link.lower)) }
-  @knowledge.learn(link)
+  if @board.knowledge.contradicts(link) {
+    fail :contradicts(@chain_between(link.upper, link.lower))
+  }
+
+  @board.learn(link)
 }
 
 // Returns how the first item compares with the second, if that follows from the answers so far.
 pub fn Ranking.verdict(self, first: K, second: K) -> Verdict? {
-  @knowledge.verdict(try @ids.get(first), try @ids.get(second))
+  @board.knowledge.verdict(try @ids.get(first), try @ids.get(second))
 }
+
+// Returns the settled items, best first. Those that tie share a list, in the order they were added.
+pub fn Ranking.order(self) -> List<List<K>> { @board.tiers().map(tier => @keys_of(tier.sorted())) }
+
+// Returns the items that haven't settled, in the order that they were added.
+pub fn Ranking.pending(self) -> List<K> { @keys_of(@board.pending.sorted()) }
+
+// Whether every item has settled.
+pub fn Ranking.is_complete(self) -> Bool { @board.pending.is_empty() }
+
+// Returns none if the item isn't in the ranking.
+pub fn Ranking.bounds(self, key: K) -> Bounds<K>? {
+  window = @board.window(try @ids.get(key))
+  Bounds {
+    after: @board.settled.get(window.from - 1).map(id => @keys[id]),
+    before: @board.settled.get(window.to).map(id => @keys[id]),
+  }
+}
+
+fn Ranking.keys_of(self, ids: [Id]) -> List<K> { ids.map(id => @keys[id]) }
 
 fn Ranking.id_of(self, key: K) -> Id fails Refusal<K> { @ids.get(key) else fail :never_added(key) }
 
 fn Ranking.chain_between(self, a: Id, b: Id) -> List<Answer<K>> {
-  (upper, lower) = if @knowledge.is_at_least(a, b) { (a, b) } else { (b, a) }
-  chains.shortest_chain(@knowledge, upper, lower).map(link => @answer_of(link))
+  (upper, lower) = if @board.knowledge.is_at_least(a, b) { (a, b) } else { (b, a) }
+  chains.shortest_chain(@board.knowledge, upper, lower).map(link => @answer_of(link))
 }
 
 fn Ranking.answer_of(self, link: Link) -> Answer<K> {

@@ -61,3 +61,43 @@ test "a refusal reads as a sentence" {
   refusal: Refusal<Char> = :contradicts(answers("a>b b=c"))
   expect "{refusal}" == "it contradicts earlier answers: a beats b, b ties c"
 }
+
+// Writes the order like "a bc d", where b and c tie.
+fn spelled(ranking: Ranking<Char>) -> Text {
+  ranking.order().map(tier => tier.map(letter => "{letter}").join("")).join(" ")
+}
+
+test "an empty ranking is complete, and the first item settles at once" {
+  expect ranking_of("").is_complete() and spelled(ranking_of("")) == ""
+  expect ranking_of("a").is_complete() and spelled(ranking_of("a")) == "a"
+  expect ranking_of("abcd").pending() == ['b', 'c', 'd']
+}
+
+test "each answer narrows an item's place until it settles or ties" {
+  var ranking = ranking_of("abcxy")
+  tell(edit ranking, "a>b b>c")
+  expect ranking.bounds('x') == Bounds { after: none, before: none }
+  tell(edit ranking, "x<a")
+  expect ranking.bounds('x') == Bounds { after: 'a', before: none }
+  tell(edit ranking, "x>c")
+  expect ranking.bounds('x') == Bounds { after: 'a', before: 'c' }
+  expect spelled(ranking) == "a b c"
+  tell(edit ranking, "x>b y=b")
+  expect spelled(ranking) == "a x by c" and ranking.is_complete()
+  expect ranking.bounds('y') == Bounds { after: 'x', before: 'c' }
+}
+
+test "an item stays pending if another settles in its gap first" {
+  var ranking = ranking_of("abxy")
+  tell(edit ranking, "a>b x<a y<a y>b x>b")
+  expect spelled(ranking) == "a y b" and ranking.pending() == ['x']
+  expect ranking.bounds('x') == Bounds { after: 'a', before: 'b' }
+}
+
+test "one answer can settle several items" {
+  var ranking = ranking_of("axyz")
+  tell(edit ranking, "x>y y=z")
+  expect spelled(ranking) == "a"
+  tell(edit ranking, "a>x")
+  expect spelled(ranking) == "a x yz"
+}

@@ -1,0 +1,82 @@
+// Which items have settled into the order, and which are still pending.
+//
+// A pending item's bounds aren't stored. They're looked up in what's known, so they can't go stale
+// when other items settle or leave.
+import splitmix
+import ./knowledge { Id, Knowledge, Link }
+
+pub type Board {
+  pub readonly knowledge: Knowledge,
+  pub readonly settled: List<Id>,  // The best comes first, and items that tie are side by side.
+  pub readonly pending: List<Id>,  // In the order that they get their turns.
+}
+
+pub fn Board.new() -> Board {
+  Board { knowledge: Knowledge.new(), settled: [], pending: [] }
+}
+
+pub fn Board.add(edit self) -> Id {
+  id = @knowledge.add_item()
+  @enter(id)
+  id
+}
+
+fn Board.enter(edit self, id: Id) {
+  if settle(@knowledge, edit @settled, id) { return }
+
+  // If items took their turns as they arrived, sorted ones would all crowd into the same gap.
+  turn = splitmix.mix(u64(id)) % u64(@pending.size + 1)
+  @pending.insert(Int(turn), id)
+}
+
+pub fn Board.learn(edit self, link: Link) {
+  require link.upper < @knowledge.size(), link.lower < @knowledge.size()
+  require not @knowledge.contradicts(link)
+
+  @knowledge.learn(link)
+  @pending = settle_all(@knowledge, edit @settled, @pending)
+}
+
+// Settles each item that can be, and returns the others. One pass is enough, since an item that
+// settles only makes it harder for the rest.
+fn settle_all(knowledge: Knowledge, edit settled: List<Id>, pending: [Id]) -> List<Id> {
+  var left = List<Id>()
+  for id in pending {
+    if not settle(knowledge, edit settled, id) { left.push(id) }
+  }
+
+  left
+}
+
+// Puts an item in the order if it's known against all that are there, and returns whether it did.
+fn settle(knowledge: Knowledge, edit settled: List<Id>, id: Id) -> Bool {
+  at = settled.partition_point(other => knowledge.is_at_least(other, id))
+  if at < settled.size and not knowledge.is_at_least(id, settled[at]) { return false }
+  settled.insert(at, id)
+  true
+}
+
+// The settled items before `from` are known to beat an item, and it's known to beat those from `to`
+// on. Those in between tie with it if it has settled, and are unknown against it if it's pending.
+pub data Window { from: Size, to: Size }
+
+pub fn Board.window(self, id: Id) -> Window {
+  Window {
+    from: @settled.partition_point(other => @knowledge.verdict(other, id) == :beats),
+    to: @settled.partition_point(other => @knowledge.verdict(id, other) != :beats),
+  }
+}
+
+// The settled order, with the items that tie grouped together.
+pub fn Board.tiers(self) -> List<List<Id>> {
+  var tiers = List<List<Id>>()
+  for id in @settled {
+    if edit tiers.last() is some(tier) and @knowledge.is_at_least(id, tier[0]) {
+      tier.push(id)
+    } else {
+      tiers.push([id])
+    }
+  }
+
+  tiers
+}
