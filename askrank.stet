@@ -5,9 +5,15 @@ pub module
 import ./board { Board }
 import ./chains
 import ./knowledge { Id, Link }
+import ./questions { Pair, Questions }
+
+const no_limit = Size.largest()
 
 // `:beats`, `:ties` or `:loses_to`. An item that beats another comes before it.
 pub type Verdict = knowledge.Verdict
+
+// Asks how the first item compares with the second.
+pub data Question<K: Owned> { first: K, second: K }
 
 // Reads as a sentence, as in "first beats second".
 pub data Answer<K: Owned> { first: K, verdict: Verdict, second: K }
@@ -43,9 +49,16 @@ Refusal<K: Owned + Shown> is Shown {
 }
 
 // A key stands for one item for good, so an item that has been revised needs a new key.
-pub type Ranking<K: Key + Copy + Owned> { keys: List<K>, ids: Map<K, Id>, board: Board }
+pub type Ranking<K: Key + Copy + Owned> {
+  keys: List<K>,
+  ids: Map<K, Id>,
+  board: Board,
+  questions: Questions,
+}
 
-pub fn Ranking.new() -> Ranking<K> { Ranking { keys: [], ids: Map(), board: Board.new() } }
+pub fn Ranking.new() -> Ranking<K> {
+  Ranking { keys: [], ids: Map(), board: Board.new(), questions: Questions.new() }
+}
 
 // Adds an item, which is pending until it's known against every settled one.
 pub fn Ranking.add(edit self, take key: K) fails Refusal<K> {
@@ -54,7 +67,24 @@ pub fn Ranking.add(edit self, take key: K) fails Refusal<K> {
   @keys.push(key)
 }
 
-// Accepts an answer about any two items, unless it contradicts earlier ones.
+// Returns up to `limit` questions that have never been asked, and whose answers aren't known. A
+// pending item gets one question at a time, so call this again after answers come in.
+//
+// It holds back questions that would probably be wasted. An item that may still go either side of n
+// settled ones isn't asked about one that already has n + `crowding` questions out. Raise
+// `crowding` to keep more judges busy at the start, at the cost of more questions in all.
+pub fn Ranking.ask(edit self, limit: Size = no_limit, crowding: Size = 4) -> List<Question<K>> {
+  @questions.ask(@board, limit, crowding).map(pair => @question_of(pair))
+}
+
+// Returns the questions that have been asked and still need an answer, oldest first. If a question
+// is lost or its judge gives up, find it here, since `ask` won't return it again.
+pub fn Ranking.open_questions(self) -> List<Question<K>> {
+  @questions.unanswered.map(pair => @question_of(pair))
+}
+
+// Accepts an answer about any two items, whether or not it was asked for and however late it is,
+// unless it contradicts earlier ones.
 pub fn Ranking.answer(edit self, first: K, verdict: Verdict, second: K) fails Refusal<K> {
   link = Link.of(@id_of(first), verdict, @id_of(second))
   if link.upper == link.lower { fail :compared_with_itself(first) }
@@ -63,6 +93,7 @@ pub fn Ranking.answer(edit self, first: K, verdict: Verdict, second: K) fails Re
   }
 
   @board.learn(link)
+  @questions.drop_known(@board.knowledge)
 }
 
 // Returns how the first item compares with the second, if that follows from the answers so far.
@@ -99,4 +130,8 @@ fn Ranking.chain_between(self, a: Id, b: Id) -> List<Answer<K>> {
 
 fn Ranking.answer_of(self, link: Link) -> Answer<K> {
   Answer { first: @keys[link.upper], verdict: link.verdict(), second: @keys[link.lower] }
+}
+
+fn Ranking.question_of(self, pair: Pair) -> Question<K> {
+  Question { first: @keys[pair.item], second: @keys[pair.pivot] }
 }

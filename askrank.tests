@@ -101,3 +101,50 @@ test "one answer can settle several items" {
   tell(edit ranking, "a>x")
   expect spelled(ranking) == "a x yz"
 }
+
+// Reads questions that are written like "xa yb".
+fn questions_in(text: Str) -> List<Question<Char>> {
+  text.words().map(word => {
+    [first, second] = word.char_list() else panic("a question has two characters")
+    Question { first, second }
+  })
+}
+
+test "an item is found by binary search, and each question is handed out once" {
+  var ranking = ranking_of("abcdefgx")
+  tell(edit ranking, "a>b b>c c>d d>e e>f f>g")
+  for (question, answer) in [("xd", "x>d"), ("xb", "x<b"), ("xc", "x>c")] {
+    expect ranking.ask() == questions_in(question)
+    expect ranking.ask() == [] and ranking.open_questions() == questions_in(question)
+    tell(edit ranking, answer)
+  }
+
+  expect spelled(ranking) == "a b x c d e f g"
+  expect ranking.ask() == [] and ranking.open_questions() == []
+}
+
+test "a question closes when its answer follows from others" {
+  var ranking = ranking_of("abcx")
+  tell(edit ranking, "a>b b>c")
+  expect ranking.ask() == questions_in("xb")
+  tell(edit ranking, "x>a")
+  expect ranking.open_questions() == [] and ranking.is_complete()
+
+  // Its judge may still answer, and can't move the item.
+  expect conflict(edit ranking, "x<b") == answers("x>a a>b")
+  expect conflict(edit ranking, "x>b") is none
+  expect spelled(ranking) == "x a b c"
+}
+
+test "two items that tie aren't both asked about" {
+  var ranking = ranking_of("axy")
+  tell(edit ranking, "x=y")
+  expect ranking.ask().size == 1 and ranking.ask() == []
+}
+
+test "the caller sets how many questions are out at once" {
+  var ranking = ranking_of("abcdefghijkl")
+  expect ranking.ask(0) == [] and ranking.ask(2).size == 2
+  expect ranking.ask().size == 3 and ranking.ask() == []
+  expect ranking.ask(crowding: Size.largest()).size == 6
+}

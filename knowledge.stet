@@ -50,6 +50,10 @@ pub fn Knowledge.is_known(self, first: Id, second: Id) -> Bool {
   @is_at_least(first, second) or @is_at_least(second, first)
 }
 
+pub fn Knowledge.ties(self, first: Id, second: Id) -> Bool {
+  @is_at_least(first, second) and @is_at_least(second, first)
+}
+
 // Returns none if the answers so far leave it open.
 pub fn Knowledge.verdict(self, first: Id, second: Id) -> Verdict? {
   match (@is_at_least(first, second), @is_at_least(second, first)) {

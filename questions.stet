@@ -1,0 +1,54 @@
+// Chooses the questions to ask, and remembers those that are still out.
+//
+// Each pending item does its own binary search of the settled order, one question at a time.
+import bitset { BitSet }
+import ./board { Board }
+import ./knowledge { Id, Knowledge }
+
+// When it's asked, `item` is pending and `pivot` is settled.
+pub data Pair { item: Id, pivot: Id }
+
+// The pairs that have been asked, oldest first, and whose answers aren't known yet.
+pub type Questions { pub readonly unanswered: List<Pair> }
+
+pub fn Questions.new() -> Questions { Questions { unanswered: [] } }
+
+// Returns up to `limit` new questions, for pending items that aren't waiting for an answer.
+pub fn Questions.ask(edit self, board: Board, limit: Size, crowding: Size) -> List<Pair> {
+  var waiting = BitSet.new(), crowds = Map<Id, Int>()
+  for pair in @unanswered {
+    waiting.add(pair.item)
+    waiting.add(pair.pivot)
+    crowds.increment(pair.pivot)
+  }
+
+  var asked = List<Pair>()
+  for item in board.pending {
+    if asked.size >= limit { break }
+    if waiting.has(item) { continue }
+    window = board.window(item)
+    pair = Pair { item, pivot: board.settled[(window.from + window.to) / 2] }
+
+    // Only one item can settle in a gap at a time. If any number could search the same few gaps,
+    // they'd all be asked about each one that got there first, which can take n²/2 questions.
+    if (crowds.get(pair.pivot) else 0) - (window.to - window.from) >= crowding { continue }
+    if @unanswered.any(other => is_same_question(board.knowledge, pair, other)) { continue }
+
+    crowds.increment(pair.pivot)
+    @unanswered.push(pair)
+    asked.push(pair)
+  }
+
+  asked
+}
+
+// Drops each question whose answer has been given, or follows from those that have.
+pub fn Questions.drop_known(edit self, knowledge: Knowledge) {
+  @unanswered.retain(pair => not knowledge.is_known(pair.item, pair.pivot))
+}
+
+// Items that tie can stand in for each other, so two different pairs may have to get one answer.
+fn is_same_question(knowledge: Knowledge, a: Pair, b: Pair) -> Bool {
+  (knowledge.ties(a.item, b.item) and knowledge.ties(a.pivot, b.pivot))
+    or (knowledge.ties(a.item, b.pivot) and knowledge.ties(a.pivot, b.item))
+}

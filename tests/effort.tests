@@ -1,0 +1,60 @@
+// How much work the judges are given. In these tests, the smaller number is the better item.
+import askrank { Ranking }
+import random
+
+data Effort { questions: Int = 0, rounds: Int = 0 }
+
+// In each round, it asks up to `at_once` questions, and answers those about the best items first.
+// That's the worst order, since the first item to settle in a gap then never splits the others.
+fn rank_all(edit ranking: Ranking<Int>, items: [Int], at_once: Size) -> Effort {
+  for item in items { ranking.add(item) }
+  var effort = Effort {}
+  while not ranking.is_complete() {
+    round = ranking.ask(at_once).sorted_by(question => question.first)
+    expect not round.is_empty()
+    for question in round {
+      verdict: askrank.Verdict = if question.first < question.second { :beats } else { :loses_to }
+      ranking.answer(question.first, verdict, question.second)
+    }
+
+    effort.questions += round.size
+    effort.rounds += 1
+  }
+
+  effort
+}
+
+type Arrival = best_first | worst_first | shuffled
+
+fn hundred_items(arrival: Arrival) -> List<Int> {
+  var items = List.filled_by(100, i => i), rng = random.new(7)
+  match arrival {
+    :best_first => {}
+    :worst_first => items.reverse()
+    :shuffled => rng.shuffle(edit items)
+  }
+
+  items
+}
+
+test "one question at a time never takes more than binary insertion's worst case" {
+  var ranking = Ranking<Int>.new()
+  effort = rank_all(edit ranking, hundred_items(each(Arrival.all)), 1)
+  expect ranking.order() == List.filled_by(100, i => [i] + List<Int>())
+  expect effort.questions <= 573  // The sum of ceil(log2(n)) for n up to 100.
+}
+
+test "asking all at once takes few rounds, and not many more questions" {
+  var ranking = Ranking<Int>.new()
+  effort = rank_all(edit ranking, hundred_items(each(Arrival.all)), 100)
+  expect ranking.order() == List.filled_by(100, i => [i] + List<Int>())
+  expect effort.questions <= 650 and effort.rounds <= 25
+}
+
+test "a batch that all lands in one gap doesn't take a question for each pair" {
+  var ranking = Ranking<Int>.new()
+  _ = rank_all(edit ranking, List.filled_by(100, i => i - 100), 100)
+
+  // Each takes up to 7 questions to get past the earlier items.
+  expect rank_all(edit ranking, hundred_items(each(Arrival.all)), 100).questions <= 700 + 650
+}
