@@ -67,6 +67,26 @@ pub fn Ranking.add(edit self, take key: K) fails Refusal<K> {
   @keys.push(key)
 }
 
+// Takes an item out, and returns whether it was in. Its questions are no longer open, but answers
+// about it still count, including late ones.
+pub fn Ranking.remove(edit self, key: K) -> ignorable Bool {
+  id = @present_id(key) else return false
+  @board.remove(id)
+  true
+}
+
+// Returns a removed item to the ranking with all that's known of it, or returns false if the key
+// isn't one that's been removed. Its unanswered questions are open again.
+pub fn Ranking.put_back(edit self, key: K) -> Bool {
+  id = @ids.get(key) else return false
+  if @board.has(id) { return false }
+  @board.enter(id)
+  true
+}
+
+// Whether an item is in the ranking, either settled or pending.
+pub fn Ranking.has(self, key: K) -> Bool { @present_id(key) is not none }
+
 // Returns up to `limit` questions that have never been asked, and whose answers aren't known. A
 // pending item gets one question at a time, so call this again after answers come in.
 //
@@ -80,7 +100,7 @@ pub fn Ranking.ask(edit self, limit: Size = no_limit, crowding: Size = 4) -> Lis
 // Returns the questions that have been asked and still need an answer, oldest first. If a question
 // is lost or its judge gives up, find it here, since `ask` won't return it again.
 pub fn Ranking.open_questions(self) -> List<Question<K>> {
-  @questions.unanswered.map(pair => @question_of(pair))
+  @questions.open(@board).map(pair => @question_of(pair))
 }
 
 // Accepts an answer about any two items, whether or not it was asked for and however late it is,
@@ -112,7 +132,7 @@ pub fn Ranking.is_complete(self) -> Bool { @board.pending.is_empty() }
 
 // Returns none if the item isn't in the ranking.
 pub fn Ranking.bounds(self, key: K) -> Bounds<K>? {
-  window = @board.window(try @ids.get(key))
+  window = @board.window(try @present_id(key))
   Bounds {
     after: @board.settled.get(window.from - 1).map(id => @keys[id]),
     before: @board.settled.get(window.to).map(id => @keys[id]),
@@ -120,6 +140,11 @@ pub fn Ranking.bounds(self, key: K) -> Bounds<K>? {
 }
 
 fn Ranking.keys_of(self, ids: [Id]) -> List<K> { ids.map(id => @keys[id]) }
+
+fn Ranking.present_id(self, key: K) -> Id? {
+  id = try @ids.get(key)
+  if @board.has(id) { id } else { none }
+}
 
 fn Ranking.id_of(self, key: K) -> Id fails Refusal<K> { @ids.get(key) else fail :never_added(key) }
 

@@ -148,3 +148,58 @@ test "the caller sets how many questions are out at once" {
   expect ranking.ask().size == 3 and ranking.ask() == []
   expect ranking.ask(crowding: Size.largest()).size == 6
 }
+
+test "a bound outlives the item that set it" {
+  var ranking = ranking_of("abcdx")
+  tell(edit ranking, "a>b b>c c>d x<b")
+  expect ranking.remove('b') and not ranking.has('b') and not ranking.remove('b')
+  expect ranking.bounds('x') == Bounds { after: 'a', before: none }
+  expect ranking.bounds('b') is none
+  expect conflict(edit ranking, "x>a") == answers("a>b b>x")
+}
+
+test "two pending items stay in order after the item between them leaves" {
+  var ranking = ranking_of("abcxy")
+  tell(edit ranking, "a>b b>c x>b y<b")
+  ranking.remove('b')
+  ranking.remove('a')
+  ranking.remove('c')
+  expect spelled(ranking) == "x y" and ranking.ask() == []
+}
+
+test "an item whose pivot leaves gets a new question, and the late answer still counts" {
+  var ranking = ranking_of("abcx")
+  tell(edit ranking, "a>b b>c")
+  expect ranking.ask() == questions_in("xb")
+  ranking.remove('b')
+  expect ranking.open_questions() == [] and ranking.ask() == questions_in("xc")
+  tell(edit ranking, "x>b")
+  expect ranking.open_questions() == [] and ranking.ask() == questions_in("xa")
+}
+
+test "a late answer about an item that has left can't overturn a placement" {
+  var ranking = ranking_of("abcx")
+  tell(edit ranking, "a>b b>c")
+  expect ranking.ask() == questions_in("xb")
+  ranking.remove('b')
+  tell(edit ranking, "x<c")
+  expect conflict(edit ranking, "x>b") == answers("b>c c>x")
+  expect spelled(ranking) == "a c x"
+}
+
+test "an item that's put back returns to its place, and its key can't be added again" {
+  var ranking = ranking_of("abc")
+  tell(edit ranking, "a>b b>c")
+  ranking.remove('b')
+  expect ranking.add('b') fails :already_added('b')
+  expect ranking.put_back('b') and not ranking.put_back('b') and not ranking.put_back('z')
+  expect spelled(ranking) == "a b c"
+}
+
+test "a question isn't asked again the other way round when its item comes back" {
+  var ranking = ranking_of("ax")
+  expect ranking.ask() == questions_in("xa")
+  ranking.remove('a')
+  expect spelled(ranking) == "x" and ranking.put_back('a')
+  expect ranking.ask() == [] and ranking.open_questions() == questions_in("xa")
+}

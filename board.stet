@@ -2,6 +2,7 @@
 //
 // A pending item's bounds aren't stored. They're looked up in what's known, so they can't go stale
 // when other items settle or leave.
+import bitset { BitSet }
 import splitmix
 import ./knowledge { Id, Knowledge, Link }
 
@@ -9,11 +10,14 @@ pub type Board {
   pub readonly knowledge: Knowledge,
   pub readonly settled: List<Id>,  // The best comes first, and items that tie are side by side.
   pub readonly pending: List<Id>,  // In the order that they get their turns.
+  present: BitSet,                 // The items in those two lists. Any other has been removed.
 }
 
 pub fn Board.new() -> Board {
-  Board { knowledge: Knowledge.new(), settled: [], pending: [] }
+  Board { knowledge: Knowledge.new(), settled: [], pending: [], present: BitSet.new() }
 }
+
+pub fn Board.has(self, id: Id) -> Bool { @present.has(id) }
 
 pub fn Board.add(edit self) -> Id {
   id = @knowledge.add_item()
@@ -21,12 +25,24 @@ pub fn Board.add(edit self) -> Id {
   id
 }
 
-fn Board.enter(edit self, id: Id) {
+// Puts an item that isn't on the board onto it.
+pub fn Board.enter(edit self, id: Id) {
+  require id < @knowledge.size(), not @has(id)
+
+  @present.add(id)
   if settle(@knowledge, edit @settled, id) { return }
 
   // If items took their turns as they arrived, sorted ones would all crowd into the same gap.
   turn = splitmix.mix(u64(id)) % u64(@pending.size + 1)
   @pending.insert(Int(turn), id)
+}
+
+// What's known of the item is kept, since other items' bounds may rest on it.
+pub fn Board.remove(edit self, id: Id) {
+  @present.remove(id)
+  @settled.retain(other => other != id)
+  @pending.retain(other => other != id)
+  @pending = settle_all(@knowledge, edit @settled, @pending)
 }
 
 pub fn Board.learn(edit self, link: Link) {

@@ -8,15 +8,21 @@ import ./knowledge { Id, Knowledge }
 // When it's asked, `item` is pending and `pivot` is settled.
 pub data Pair { item: Id, pivot: Id }
 
-// The pairs that have been asked, oldest first, and whose answers aren't known yet.
+// The pairs that have been asked, oldest first, and whose answers aren't known yet. A pair stays
+// here when one of its items is removed, so that it isn't asked again if the item comes back.
 pub type Questions { pub readonly unanswered: List<Pair> }
 
 pub fn Questions.new() -> Questions { Questions { unanswered: [] } }
 
+// The unanswered pairs whose items are both on the board.
+pub fn Questions.open(self, board: Board) -> List<Pair> {
+  @unanswered.filter(pair => board.has(pair.item) and board.has(pair.pivot))
+}
+
 // Returns up to `limit` new questions, for pending items that aren't waiting for an answer.
 pub fn Questions.ask(edit self, board: Board, limit: Size, crowding: Size) -> List<Pair> {
-  var waiting = BitSet.new(), crowds = Map<Id, Int>()
-  for pair in @unanswered {
+  var open = @open(board), waiting = BitSet.new(), crowds = Map<Id, Int>()
+  for pair in open {
     waiting.add(pair.item)
     waiting.add(pair.pivot)
     crowds.increment(pair.pivot)
@@ -32,13 +38,14 @@ pub fn Questions.ask(edit self, board: Board, limit: Size, crowding: Size) -> Li
     // Only one item can settle in a gap at a time. If any number could search the same few gaps,
     // they'd all be asked about each one that got there first, which can take n²/2 questions.
     if (crowds.get(pair.pivot) else 0) - (window.to - window.from) >= crowding { continue }
-    if @unanswered.any(other => is_same_question(board.knowledge, pair, other)) { continue }
+    if open.any(other => is_same_question(board.knowledge, pair, other)) { continue }
 
     crowds.increment(pair.pivot)
-    @unanswered.push(pair)
+    open.push(pair)
     asked.push(pair)
   }
 
+  @unanswered.extend(asked)
   asked
 }
 
