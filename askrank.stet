@@ -12,6 +12,10 @@ const no_limit = Size.largest()
 // `:beats`, `:ties` or `:loses_to`. An item that beats another comes before it.
 pub type Verdict = knowledge.Verdict
 
+// The `best` and `worst` rank that an item could still take. The top rank is 1, and items that tie
+// share a rank, as in 1, 2, 2, 4.
+pub type Ranks = board.Ranks
+
 // Asks how the first item compares with the second.
 pub data Question<K: Owned> { first: K, second: K }
 
@@ -129,6 +133,10 @@ pub fn Ranking.pending(self) -> List<K> { @keys_of(@board.pending.sorted()) }
 
 // Whether every item has settled.
 pub fn Ranking.is_complete(self) -> Bool { @board.pending.is_empty() }
+
+// Returns the best and worst rank that an item could take among all those now in the ranking, or
+// none if it isn't one of them. Even a settled item's may differ, while others are pending.
+pub fn Ranking.ranks(self, key: K) -> Ranks? { @board.ranks(try @present_id(key)) }
 
 // Returns none if the item isn't in the ranking.
 pub fn Ranking.bounds(self, key: K) -> Bounds<K>? {

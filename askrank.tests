@@ -203,3 +203,19 @@ test "a question isn't asked again the other way round when its item comes back"
   expect spelled(ranking) == "x" and ranking.put_back('a')
   expect ranking.ask() == [] and ranking.open_questions() == questions_in("xa")
 }
+
+test "ranks allow for where pending items may go" {
+  var ranking = ranking_of("abcxy")
+  tell(edit ranking, "a>b b>c x>b y<b")
+  expect ranking.ranks('x') == Ranks { best: 1, worst: 2 }
+  expect ranking.ranks('b') == Ranks { best: 3, worst: 3 }
+  expect ranking.ranks('c') == Ranks { best: 4, worst: 5 }
+  ranking.remove('b')
+  expect ranking.ranks('y') == Ranks { best: 3, worst: 4 } and ranking.ranks('b') is none
+}
+
+test "items that tie share a rank" {
+  var ranking = ranking_of("abcd")
+  tell(edit ranking, "a>b b=c c>d")
+  expect "abcd".char_list().map(letter => ranking.ranks(letter)?.worst else 0) == [1, 2, 2, 4]
+}

@@ -83,6 +83,19 @@ pub fn Board.window(self, id: Id) -> Window {
   }
 }
 
+// A rank is 1 more than the number of items that come before, so items that tie share one.
+pub data Ranks { best: Int, worst: Int }
+
+// At best an item is behind only those that are known to beat it, and at worst it's behind all that
+// it isn't known to beat or tie.
+pub fn Board.ranks(self, id: Id) -> Ranks {
+  items = @settled + @pending
+  Ranks {
+    best: 1 + items.count(other => @knowledge.verdict(other, id) == :beats),
+    worst: 1 + items.count(other => not @knowledge.is_at_least(id, other)),
+  }
+}
+
 // The settled order, with the items that tie grouped together.
 pub fn Board.tiers(self) -> List<List<Id>> {
   var tiers = List<List<Id>>()
