@@ -1,0 +1,238 @@
+// Compares the package with a model that does no reasoning. The model lists every way in which five
+// items could be ranked, and strikes out those that an accepted answer rules out.
+import askrank { Answer, Bounds, Question, Ranking, Ranks, Verdict }
+import random
+
+const item_count = 5
+
+// A world gives each item a place. The lower place wins, and equal places tie.
+type World = [Int; item_count]
+
+const all_worlds: List<World> = list_worlds()
+
+// Keeps only the worlds that skip no place, since the others repeat them.
+fn list_worlds() -> List<World> {
+  List
+    .filled_by(3125, n => [n % 5, n / 5 % 5, n / 25 % 5, n / 125 % 5, n / 625])
+    .filter(world => world.all(place => place == 0 or world.has(place - 1)))
+}
+
+expect all_worlds.size == 541
+
+fn verdict_in(world: World, first: Int, second: Int) -> Verdict {
+  if world[first] < world[second] { return :beats }
+  if world[first] == world[second] { :ties } else { :loses_to }
+}
+
+type Model {
+  worlds: List<World> = all_worlds,
+  added: List<Int> = [],
+  present: List<Int> = [],
+  accepted: List<Answer<Int>> = [],
+  asked: List<Question<Int>> = [],
+}
+
+// The verdict that every world agrees on, if there is one.
+fn Model.follows(self, first: Int, second: Int) -> Verdict? {
+  verdict = verdict_in(@worlds[0], first, second)
+  if @worlds.all(world => verdict_in(world, first, second) == verdict) { verdict } else { none }
+}
+
+fn Model.ranks(self, item: Int) -> Ranks? {
+  if not @present.has(item) { return none }
+  ranks = @worlds.map(world => 1 + @present.count(other => world[other] < world[item]))
+  Ranks { best: try ranks.min(), worst: try ranks.max() }
+}
+
+fn Model.open_questions(self) -> List<Question<Int>> {
+  @asked.filter(question => {
+    Question { first, second } = question
+    @present.has(first) and @present.has(second) and @follows(first, second) is none
+  })
+}
+
+fn Model.was_accepted(self, answer: Answer<Int>) -> Bool {
+  Answer { first, verdict, second } = answer
+  turned: Verdict = match verdict {
+    :beats => :loses_to
+    :ties => :ties
+    :loses_to => :beats
+  }
+
+  @accepted.has(answer) or @accepted.has(Answer { first: second, verdict: turned, second: first })
+}
+
+type Item = Int where 0 <= it < item_count
+
+type Step =
+  | add(Item)
+  | remove(Item)
+  | put_back(Item)
+  | ask(Item)
+  | volunteer(Item, Verdict, Item)
+  | reply(u8, Verdict)  // To any question that was ever asked, so it may be late or a repeat.
+
+type Trial { ranking: Ranking<Int> = Ranking<Int>.new(), model: Model = Model {} }
+
+fn Trial.run(edit self, step: Step) {
+  settled_before = @ranking.order().flat_map(tier => tier)
+  match step {
+    :add(item) => if @model.added.has(item) {
+      expect @ranking.add(item) fails :already_added(_)
+    } else {
+      @ranking.add(item)
+      @model.added.push(item)
+      @model.present.push(item)
+    }
+    :remove(item) => {
+      expect @ranking.remove(item) == @model.present.has(item)
+      @model.present.retain(other => other != item)
+    }
+    :put_back(item) => {
+      is_out = @model.added.has(item) and not @model.present.has(item)
+      expect @ranking.put_back(item) == is_out
+      if is_out { @model.present.push(item) }
+    }
+    :ask(limit) => @ask(limit)
+    :volunteer(first, verdict, second) => @answer(first, verdict, second)
+    :reply(pick, verdict) => if not @model.asked.is_empty() {
+      Question { first, second } =
+        @model.asked[@model.asked.size - 1 - Int(pick) % @model.asked.size]
+      @answer(first, verdict, second)
+    }
+  }
+
+  expect not settled_before.any(item => @ranking.pending().has(item))
+  @check_order()
+  @check_items()
+  expect @ranking.open_questions() == @model.open_questions()
+}
+
+fn Trial.ask(edit self, limit: Size) {
+  questions = @ranking.ask(limit)
+  expect questions.size <= limit
+  for question in questions {
+    Question { first, second } = question
+    expect @model.present.has(first) and @model.present.has(second)
+    expect @model.follows(first, second) is none
+    expect not @model.asked.has(question)
+    expect not @model.asked.has(Question { first: second, second: first })
+    @model.asked.push(question)
+  }
+
+  // It's never stuck with nothing to wait for.
+  expect limit == 0 or @ranking.is_complete() or not @model.open_questions().is_empty()
+}
+
+fn Trial.answer(edit self, first: Int, verdict: Verdict, second: Int) {
+  if not @model.added.has(first) or not @model.added.has(second) {
+    expect @ranking.answer(first, verdict, second) fails :never_added(_)
+    return
+  }
+
+  if first == second {
+    expect @ranking.answer(first, verdict, second) fails :compared_with_itself(_)
+    return
+  }
+
+  answer = Answer { first, verdict, second }
+  left = worlds_that_fit(@model.worlds, [answer])
+  @ranking.answer(first, verdict, second) catch :contradicts(chain) {
+    expect left.is_empty()
+    expect chain.all(link => @model.was_accepted(link))
+    expect chain.all(link => link.verdict != :loses_to)
+    expect every at in 1..chain.size { chain[at - 1].second == chain[at].first }
+
+    // The chain rules the answer out with no help from other answers.
+    expect worlds_that_fit(all_worlds, chain + [answer]).is_empty()
+    return
+  }
+
+  expect not left.is_empty()
+  @model.worlds = left
+  @model.accepted.push(answer)
+}
+
+fn worlds_that_fit(worlds: [World], answers: [Answer<Int>]) -> List<World> {
+  worlds.filter(world => {
+    answers.all(answer => verdict_in(world, answer.first, answer.second) == answer.verdict)
+  })
+}
+
+fn Trial.check_order(self) {
+  order = @ranking.order()
+  settled = order.flat_map(tier => tier)
+  expect (settled + @ranking.pending()).sorted() == @model.present.sorted()
+  expect @ranking.is_complete() == (settled.size == @model.present.size)
+  for at, tier in order {
+    expect tier.all(item => @model.follows(item, tier[0]) == :ties)
+    expect at == 0 or @model.follows(order[at - 1][0], tier[0]) == :beats
+  }
+
+  for item in @ranking.pending() {
+    expect settled.any(other => @model.follows(item, other) is none)
+  }
+}
+
+fn Trial.check_items(self) {
+  tiers = @ranking.order()
+  for item in @model.added {
+    expect @ranking.has(item) == @model.present.has(item)
+    expect @ranking.ranks(item) == @model.ranks(item)
+    for other in @model.added {
+      expect @ranking.verdict(item, other) == @model.follows(item, other)
+    }
+
+    if @ranking.bounds(item) is some(Bounds { after, before }) {
+      above = tiers.last_where(tier => @model.follows(tier[0], item) == :beats)
+      below = tiers.first_where(tier => @model.follows(item, tier[0]) == :beats)
+      expect is_from(after, above else []) and is_from(before, below else [])
+    } else {
+      expect not @model.present.has(item)
+    }
+  }
+}
+
+fn is_from(bound: Int?, tier: [Int]) -> Bool {
+  if bound is some(item) { tier.has(item) } else { tier.is_empty() }
+}
+
+// Gives each open question an answer that fits, until there are none.
+fn Trial.finish(edit self) {
+  for _ in 0..item_count * item_count {
+    @run(:ask(1))
+    Question { first, second } = @ranking.open_questions().first() else break
+    world = @model.worlds[@model.worlds.size / 2]
+    @run(:volunteer(Item(first), verdict_in(world, first, second), Item(second)))
+  }
+
+  expect @ranking.is_complete()
+}
+
+test "any steps give the model's results" (steps: List<Step>) {
+  var trial = Trial {}
+  for step in steps { trial.run(step) }
+  trial.finish()
+}
+
+// Generated lists are mostly short, and seldom leave a question out while items come and go.
+test "long sessions give the model's results" {
+  set_time_limit(120s)
+  for seed in 0..300 {
+    var rng = random.new(u64(seed)), trial = Trial {}
+    for _ in 0..40 {
+      (item, other) = (Item(rng.below(item_count)), Item(rng.below(item_count)))
+      verdict = Verdict.all[rng.below(3)]
+      trial.run(match rng.below(12) {
+        0..=2 => :add(item)
+        3 => :remove(item)
+        4..=5 => :put_back(item)
+        6..=8 => :ask(item)
+        9 => :volunteer(item, verdict, other)
+        else => :reply(u8(item), verdict)
+      })
+    }
+
+    trial.finish()
+  }
+}
