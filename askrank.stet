@@ -2,6 +2,8 @@
 
 pub module
 
+import bytes { Bytes }
+import json { Json }
 import ./board { Board }
 import ./chains
 import ./knowledge { Id, Link }
@@ -25,6 +27,20 @@ pub data Answer<K: Owned> { first: K, verdict: Verdict, second: K }
 // The nearest settled items that an item is known to come after and before. A side is none if no
 // settled item is known to be there.
 pub data Bounds<K: Owned> { after: K?, before: K? }
+
+// All that a ranking holds, as plain data that can be saved.
+pub data Snapshot<K: Owned> {
+  items: List<K>,  // Every key that was added. One that's in neither list below has been removed.
+  settled: List<K>,
+  pending: List<K>,
+  answers: List<Answer<K>>,
+  unanswered: List<Question<K>>,
+}
+
+pub Answer<K: Owned + Json> is Json
+pub Answer<K: Owned + Bytes<For>> is Bytes
+pub Snapshot<K: Owned + Json> is Json
+pub Snapshot<K: Owned + Bytes<For>> is Bytes
 
 // Why a call was refused. A call that's refused changes nothing.
 pub type Refusal<K: Owned> =
@@ -61,14 +77,13 @@ pub type Ranking<K: Key + Copy + Owned> {
 }
 
 pub fn Ranking.new() -> Ranking<K> {
-  Ranking { keys: [], ids: Map(), board: Board.new(), questions: Questions.new() }
+  Ranking { keys: [], ids: Map(), board: Board.new(), questions: Questions.of([]) }
 }
 
 // Adds an item, which is pending until it's known against every settled one.
 pub fn Ranking.add(edit self, take key: K) fails Refusal<K> {
-  if @ids.has(key) { fail :already_added(key) }
-  @ids[key] = @board.add()
-  @keys.push(key)
+  id = @register(key)
+  @board.enter(id)
 }
 
 // Takes an item out, and returns whether it was in. Its questions are no longer open, but answers
@@ -145,6 +160,44 @@ pub fn Ranking.bounds(self, key: K) -> Bounds<K>? {
     after: @board.settled.get(window.from - 1).map(id => @keys[id]),
     before: @board.settled.get(window.to).map(id => @keys[id]),
   }
+}
+
+pub fn Ranking.snapshot(self) -> Snapshot<K> {
+  Snapshot {
+    items: @keys,
+    settled: @keys_of(@board.settled),
+    pending: @keys_of(@board.pending),
+    answers: @board.knowledge.links.map(link => @answer_of(link)),
+    unanswered: @questions.unanswered.map(pair => @question_of(pair)),
+  }
+}
+
+// Carries on from a snapshot. Its answers are checked again, and an item only settles if they bear
+// that out, so a snapshot that has been edited can't give a wrong order.
+pub fn Ranking.restore(snapshot: Snapshot<K>) -> Ranking<K> fails Refusal<K> {
+  var ranking = Ranking<K>.new()
+  for key in snapshot.items { _ = ranking.register(key) }
+  for answer in snapshot.answers { ranking.answer(answer.first, answer.verdict, answer.second) }
+  for key in snapshot.settled + snapshot.pending {
+    id = ranking.id_of(key)
+    if ranking.board.has(id) { fail :already_added(key) }
+    ranking.board.enter_at(id, ranking.board.pending.size)
+  }
+
+  ranking.questions = Questions.of(snapshot.unanswered.map(question => {
+    Pair { item: ranking.id_of(question.first), pivot: ranking.id_of(question.second) }
+  }))
+
+  ranking.questions.drop_known(ranking.board.knowledge)
+  ranking
+}
+
+fn Ranking.register(edit self, take key: K) -> Id fails Refusal<K> {
+  if @ids.has(key) { fail :already_added(key) }
+  id = @board.register()
+  @ids[key] = id
+  @keys.push(key)
+  id
 }
 
 fn Ranking.keys_of(self, ids: [Id]) -> List<K> { ids.map(id => @keys[id]) }

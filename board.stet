@@ -19,22 +19,20 @@ pub fn Board.new() -> Board {
 
 pub fn Board.has(self, id: Id) -> Bool { @present.has(id) }
 
-pub fn Board.add(edit self) -> Id {
-  id = @knowledge.add_item()
-  @enter(id)
-  id
+// Numbers a new item, which isn't on the board until it enters.
+pub fn Board.register(edit self) -> Id { @knowledge.add_item() }
+
+// Puts an item on the board. If items took their turns as they arrived, sorted ones would all crowd
+// into the same gap, so its turn is shuffled among the others.
+pub fn Board.enter(edit self, id: Id) {
+  @enter_at(id, Size(splitmix.mix(u64(id)) % u64(@pending.size + 1)))
 }
 
-// Puts an item that isn't on the board onto it.
-pub fn Board.enter(edit self, id: Id) {
-  require id < @knowledge.size(), not @has(id)
+pub fn Board.enter_at(edit self, id: Id, turn: Size) {
+  require id < @knowledge.size(), not @has(id), turn <= @pending.size
 
   @present.add(id)
-  if settle(@knowledge, edit @settled, id) { return }
-
-  // If items took their turns as they arrived, sorted ones would all crowd into the same gap.
-  turn = splitmix.mix(u64(id)) % u64(@pending.size + 1)
-  @pending.insert(Int(turn), id)
+  if not settle(@knowledge, edit @settled, id) { @pending.insert(turn, id) }
 }
 
 // What's known of the item is kept, since other items' bounds may rest on it.

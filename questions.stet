@@ -12,7 +12,7 @@ pub data Pair { item: Id, pivot: Id }
 // here when one of its items is removed, so that it isn't asked again if the item comes back.
 pub type Questions { pub readonly unanswered: List<Pair> }
 
-pub fn Questions.new() -> Questions { Questions { unanswered: [] } }
+pub fn Questions.of(take unanswered: List<Pair>) -> Questions { Questions { unanswered } }
 
 // The unanswered pairs whose items are both on the board.
 pub fn Questions.open(self, board: Board) -> List<Pair> {

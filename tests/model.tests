@@ -69,6 +69,7 @@ type Step =
   | remove(Item)
   | put_back(Item)
   | ask(Item)
+  | restart
   | volunteer(Item, Verdict, Item)
   | reply(u8, Verdict)  // To any question that was ever asked, so it may be late or a repeat.
 
@@ -94,6 +95,11 @@ fn Trial.run(edit self, step: Step) {
       if is_out { @model.present.push(item) }
     }
     :ask(limit) => @ask(limit)
+    :restart => {
+      snapshot = @ranking.snapshot()
+      @ranking = Ranking.restore(snapshot)
+      expect @ranking.snapshot() == snapshot
+    }
     :volunteer(first, verdict, second) => @answer(first, verdict, second)
     :reply(pick, verdict) => if not @model.asked.is_empty() {
       Question { first, second } =
@@ -223,12 +229,13 @@ test "long sessions give the model's results" {
     for _ in 0..40 {
       (item, other) = (Item(rng.below(item_count)), Item(rng.below(item_count)))
       verdict = Verdict.all[rng.below(3)]
-      trial.run(match rng.below(12) {
+      trial.run(match rng.below(13) {
         0..=2 => :add(item)
         3 => :remove(item)
         4..=5 => :put_back(item)
         6..=8 => :ask(item)
         9 => :volunteer(item, verdict, other)
+        10 => :restart
         else => :reply(u8(item), verdict)
       })
     }

@@ -1,0 +1,62 @@
+import askrank { Answer, Question, Ranking, Snapshot }
+import bytes
+import json
+
+// Three essays have settled, "dune" has a question out, and "echo" has left.
+fn under_way() -> Ranking<Text> {
+  var ranking = Ranking<Text>.new()
+  for key in ["ash", "birch", "cove", "dune", "echo"] { ranking.add(key) }
+  ranking.answer("ash", :beats, "birch")
+  ranking.answer("cove", :loses_to, "birch")
+  ranking.remove("echo")
+  _ = ranking.ask()
+  ranking
+}
+
+// Users keep these files, so a later version has to go on reading this one.
+const saved = `{"items":["ash","birch","cove","dune","echo"],`
+  + `"settled":["ash","birch","cove"],"pending":["dune"],`
+  + `"answers":[{"first":"ash","verdict":"beats","second":"birch"},`
+  + `{"first":"birch","verdict":"beats","second":"cove"}],`
+  + `"unanswered":[{"first":"dune","second":"birch"}]}`
+
+test "a ranking that's read back from JSON doesn't ask its open question again" {
+  expect json.encode(under_way().snapshot()) == saved
+  var ranking = Ranking.restore(json.decode<Snapshot<Text>>(saved))
+  expect ranking.order() == under_way().order() and not ranking.has("echo")
+  expect ranking.ask() == []
+  expect ranking.open_questions() == [Question<Text> { first: "dune", second: "birch" }]
+}
+
+test "a snapshot reads back from bytes" {
+  snapshot = under_way().snapshot()
+  expect bytes.try_decode<Snapshot<Text>>(bytes.encode(snapshot)) == snapshot
+}
+
+test "if a mistaken answer is struck from a snapshot, what rested on it is pending again" {
+  var snapshot = under_way().snapshot()
+  snapshot.answers.retain(answer => answer.second != "cove")
+  expect Ranking.restore(snapshot).pending() == ["cove", "dune"]
+}
+
+test "a snapshot that makes no sense is refused" {
+  good = under_way().snapshot()
+  wrong = Answer<Text> { first: "cove", verdict: :beats, second: "ash" }
+  expect Ranking.restore(Snapshot { ..good, answers: good.answers + [wrong] }) fails :contradicts(_)
+  expect Ranking.restore(Snapshot { ..good, pending: ["ash"] }) fails :already_added("ash")
+  expect Ranking.restore(Snapshot { ..good, pending: ["fern"] }) fails :never_added("fern")
+}
+
+type Key = a | b | c | d
+
+test "any snapshot is refused, or gives a ranking that can be finished" (drawn: Snapshot<Key>) {
+  snapshot = Snapshot { ..drawn, items: copy Key.all }
+  var ranking = Ranking.restore(snapshot) catch _ { return }
+  for _ in 0..6 {
+    _ = ranking.ask()
+    question = ranking.open_questions().first() else break
+    ranking.answer(question.first, :beats, question.second)
+  }
+
+  expect ranking.is_complete()
+}
