@@ -40,23 +40,28 @@ pub fn Board.remove(edit self, id: Id) {
   @present.remove(id)
   @settled.retain(other => other != id)
   @pending.retain(other => other != id)
-  @pending = settle_all(@knowledge, edit @settled, @pending)
+  @pending = settle_all(@knowledge, edit @settled, @pending, @present)
 }
 
 pub fn Board.learn(edit self, link: Link) {
   require link.upper < @knowledge.size(), link.lower < @knowledge.size()
   require not @knowledge.contradicts(link)
 
-  @knowledge.learn(link)
-  @pending = settle_all(@knowledge, edit @settled, @pending)
+  affected = @knowledge.learn(link)
+  @pending = settle_all(@knowledge, edit @settled, @pending, affected)
 }
 
-// Settles each item that can be, and returns the others. One pass is enough, since an item that
-// settles only makes it harder for the rest.
-fn settle_all(knowledge: Knowledge, edit settled: List<Id>, pending: [Id]) -> List<Id> {
+// Settles each candidate that can be, and returns the items left pending. One pass is enough, since
+// an item that settles only makes it harder for the rest.
+fn settle_all(
+  knowledge: Knowledge,
+  edit settled: List<Id>,
+  pending: [Id],
+  candidates: BitSet,
+) -> List<Id> {
   var left = List<Id>()
   for id in pending {
-    if not settle(knowledge, edit settled, id) { left.push(id) }
+    if not (candidates.has(id) and settle(knowledge, edit settled, id)) { left.push(id) }
   }
 
   left

@@ -68,28 +68,37 @@ pub fn Knowledge.contradicts(self, link: Link) -> Bool {
   @verdict(link.upper, link.lower) is some(known) and known != link.verdict()
 }
 
-// Records an answer and all that follows from it.
-pub fn Knowledge.learn(edit self, link: Link) {
+// Records an answer and all that follows from it. Returns the items that more is now known about.
+pub fn Knowledge.learn(edit self, link: Link) -> ignorable BitSet {
   require link.upper < @size(), link.lower < @size(), not @contradicts(link)
 
+  var affected = BitSet.new()
   if @is_known(link.upper, link.lower) {
     // It adds nothing, but it may be the shortest way to explain a refusal.
     _ = @links.push_unique(link)
-    return
+    return affected
   }
 
-  connect(edit @rows, link.upper, link.lower)
-  if link.is_tie { connect(edit @rows, link.lower, link.upper) }
+  connect(edit @rows, link.upper, link.lower, edit affected)
+  if link.is_tie { connect(edit @rows, link.lower, link.upper, edit affected) }
   @links.push(link)
+  affected
 }
 
 // Makes everything that's at least `upper` at least everything that `lower` is.
-fn connect(edit rows: [BitSet], upper: Id, lower: Id) {
-  require lower < rows.size
+fn connect(edit rows: [BitSet], upper: Id, lower: Id, edit affected: BitSet) {
+  require upper < rows.size, lower < rows.size
 
-  below = copy rows[lower]
-  for edit row in rows {
-    // A row that has `lower` already has all that's below it.
-    if row.has(upper) and not row.has(lower) { row.add_all(below) }
+  // A row that has an item already has all that's below it. So only these can be new to a row that
+  // has `upper`, and none is new to one that has `lower`.
+  var gained = copy rows[lower]
+  gained.remove_all(rows[upper])
+  affected.add_all(gained)
+
+  for id in 0..rows.size {
+    if rows[id].has(upper) and not rows[id].has(lower) {
+      rows[id].add_all(gained)
+      affected.add(id)
+    }
   }
 }
