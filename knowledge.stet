@@ -27,6 +27,13 @@ pub fn Link.verdict(self) -> Verdict {
 
 // An item's row has the items that it's known to beat or tie, including itself.
 pub type Knowledge { rows: List<BitSet>, pub readonly links: List<Link> }
+  claim is_closed(@rows)
+  // Every answer that was accepted is still known, just as it was given.
+  claim every link in @links { knows(@rows, link) }
+  // Nothing is made up: what's known is true of every ranking that fits the answers.
+  claim every places: List<Int> {
+    if places.size >= @rows.size and fits_all(places, @links) { is_true_of(@rows, places) }
+  }
 
 pub fn Knowledge.new() -> Knowledge { Knowledge { rows: [], links: [] } }
 
@@ -34,6 +41,11 @@ pub fn Knowledge.size(self) -> Size { @rows.size }
 
 // Adds an item about which nothing is known yet.
 pub fn Knowledge.add_item(edit self) -> Id {
+  claim result == old @size() and @size() == result + 1 and @links == old @links
+  claim every a: Id, b: Id {
+    @is_at_least(a, b) == ((old self).is_at_least(a, b) or (a == result and b == result))
+  }
+
   id = @rows.size
   var row = BitSet.new()
   row.add(id)
@@ -71,6 +83,9 @@ pub fn Knowledge.contradicts(self, link: Link) -> Bool {
 // Records an answer and all that follows from it. Returns the items that more is now known about.
 pub fn Knowledge.learn(edit self, link: Link) -> ignorable BitSet {
   require link.upper < @size(), link.lower < @size(), not @contradicts(link)
+  claim @size() == old @size() and @links.has(link)
+  claim @links == old @links or @links == old @links + [link]
+  claim @extends(old self)
 
   var affected = BitSet.new()
   if @is_known(link.upper, link.lower) {
@@ -88,6 +103,12 @@ pub fn Knowledge.learn(edit self, link: Link) -> ignorable BitSet {
 // Makes everything that's at least `upper` at least everything that `lower` is.
 fn connect(edit rows: [BitSet], upper: Id, lower: Id, edit affected: BitSet) {
   require upper < rows.size, lower < rows.size
+  proved require is_closed(rows)
+  claim rows.size == (old rows).size and is_closed(rows)
+  claim every a: Id, b: Id {
+    has(rows, a, b)
+      == (has(old rows, a, b) or (has(old rows, a, upper) and has(old rows, lower, b)))
+  }
 
   // A row that has an item already has all that's below it. So only these can be new to a row that
   // has `upper`, and none is new to one that has `lower`.
@@ -96,9 +117,68 @@ fn connect(edit rows: [BitSet], upper: Id, lower: Id, edit affected: BitSet) {
   affected.add_all(gained)
 
   for id in 0..rows.size {
+    invariant rows.size == (old rows).size
+    invariant every a: Id, b: Id {
+      has(rows, a, b)
+        == (has(old rows, a, b) or (a < id and has(old rows, a, upper) and has(old rows, lower, b)))
+    }
+
     if rows[id].has(upper) and not rows[id].has(lower) {
       rows[id].add_all(gained)
       affected.add(id)
+    }
+  }
+}
+
+// The claims above are written in terms of these definitions.
+
+spec fn has(rows: [BitSet], a: Id, b: Id) -> Bool { a < rows.size and rows[a].has(b) }
+
+// All that follows from what's known is known too.
+spec fn is_closed(rows: [BitSet]) -> Bool {
+  (every a: Id {
+    if a < rows.size { has(rows, a, a) }
+  })
+    and (every a: Id, b: Id {
+      if has(rows, a, b) { b < rows.size }
+    })
+    and every a: Id, b: Id, c: Id {
+      if has(rows, a, b) and has(rows, b, c) { has(rows, a, c) }
+    }
+}
+
+spec fn knows(rows: [BitSet], link: Link) -> Bool {
+  has(rows, link.upper, link.lower) and has(rows, link.lower, link.upper) == link.is_tie
+}
+
+// A possible ranking is a place for each item. The lower place wins, and equal places tie.
+pub spec fn fits(places: [Int], link: Link) -> Bool {
+  link.upper < places.size
+    and link.lower < places.size
+    and if link.is_tie {
+      places[link.upper] == places[link.lower]
+    } else {
+      places[link.upper] < places[link.lower]
+    }
+}
+
+pub spec fn fits_all(places: [Int], links: [Link]) -> Bool {
+  every link in links { fits(places, link) }
+}
+
+spec fn is_true_of(rows: [BitSet], places: [Int]) -> Bool {
+  every a: Id, b: Id {
+    if a < places.size and b < places.size and has(rows, a, b) {
+      places[a] <= places[b] and (has(rows, b, a) or places[a] < places[b])
+    }
+  }
+}
+
+// Every pair that was known still has the same verdict.
+pub spec fn Knowledge.extends(self, earlier: Knowledge) -> Bool {
+  every a: Id, b: Id {
+    if earlier.is_at_least(a, b) {
+      @is_at_least(a, b) and @is_at_least(b, a) == earlier.is_at_least(b, a)
     }
   }
 }
