@@ -12,6 +12,16 @@ pub type Board {
   pub readonly pending: List<Id>,  // In the order that they get their turns.
   present: BitSet,                 // The items in those two lists. Any other has been removed.
 }
+  claim is_in_order(@knowledge, @settled)
+  // No item is lost, or is in two places.
+  claim every id: Id {
+    @settled.count_of(id) + @pending.count_of(id) == Int(@present.has(id))
+  }
+  claim every id: Id {
+    if @present.has(id) { id < @knowledge.size() }
+  }
+  // An item is only pending while there's something to ask about it.
+  claim every id in @pending { not can_settle(@knowledge, @settled, id) }
 
 pub fn Board.new() -> Board {
   Board { knowledge: Knowledge.new(), settled: [], pending: [], present: BitSet.new() }
@@ -20,7 +30,13 @@ pub fn Board.new() -> Board {
 pub fn Board.has(self, id: Id) -> Bool { @present.has(id) }
 
 // Numbers a new item, which isn't on the board until it enters.
-pub fn Board.register(edit self) -> Id { @knowledge.add_item() }
+pub fn Board.register(edit self) -> Id {
+  claim result == old @knowledge.size() and @knowledge.size() == result + 1
+  claim @knowledge.extends(old @knowledge)
+  claim every id: Id { @has(id) == (old self).has(id) }
+
+  @knowledge.add_item()
+}
 
 // Puts an item on the board. If items took their turns as they arrived, sorted ones would all crowd
 // into the same gap, so its turn is shuffled among the others.
@@ -30,6 +46,8 @@ pub fn Board.enter(edit self, id: Id) {
 
 pub fn Board.enter_at(edit self, id: Id, turn: Size) {
   require id < @knowledge.size(), not @has(id), turn <= @pending.size
+  claim every other: Id { @has(other) == (other == id or (old self).has(other)) }
+  claim identical(@knowledge, old @knowledge)
 
   @present.add(id)
   if not settle(@knowledge, edit @settled, id) { @pending.insert(turn, id) }
@@ -37,6 +55,9 @@ pub fn Board.enter_at(edit self, id: Id, turn: Size) {
 
 // What's known of the item is kept, since other items' bounds may rest on it.
 pub fn Board.remove(edit self, id: Id) {
+  claim every other: Id { @has(other) == (other != id and (old self).has(other)) }
+  claim identical(@knowledge, old @knowledge)
+
   @present.remove(id)
   @settled.retain(other => other != id)
   @pending.retain(other => other != id)
@@ -46,6 +67,9 @@ pub fn Board.remove(edit self, id: Id) {
 pub fn Board.learn(edit self, link: Link) {
   require link.upper < @knowledge.size(), link.lower < @knowledge.size()
   require not @knowledge.contradicts(link)
+  claim @knowledge.size() == old @knowledge.size() and @knowledge.extends(old @knowledge)
+  claim @knowledge.links.has(link)
+  claim every id: Id { @has(id) == (old self).has(id) }
 
   affected = @knowledge.learn(link)
   @pending = settle_all(@knowledge, edit @settled, @pending, affected)
@@ -59,8 +83,30 @@ fn settle_all(
   pending: [Id],
   candidates: BitSet,
 ) -> List<Id> {
+  proved require is_in_order(knowledge, settled)
+  proved require every id in pending { id < knowledge.size() }
+  proved require every id in pending {
+    candidates.has(id) or not can_settle(knowledge, settled, id)
+  }
+
+  claim is_in_order(knowledge, settled)
+  claim every id: Id {
+    settled.count_of(id) + result.count_of(id) == (old settled).count_of(id) + pending.count_of(id)
+  }
+
+  claim every id in result { not can_settle(knowledge, settled, id) }
+
   var left = List<Id>()
-  for id in pending {
+  for at, id in pending {
+    invariant is_in_order(knowledge, settled)
+    invariant every other: Id {
+      settled.count_of(other) + left.count_of(other)
+        == (old settled).count_of(other) + pending[..at].count_of(other)
+    }
+
+    invariant every other in old settled { settled.has(other) }
+    invariant every other in left { not can_settle(knowledge, settled, other) }
+
     if not (candidates.has(id) and settle(knowledge, edit settled, id)) { left.push(id) }
   }
 
@@ -69,6 +115,15 @@ fn settle_all(
 
 // Puts an item in the order if it's known against all that are there, and returns whether it did.
 fn settle(knowledge: Knowledge, edit settled: List<Id>, id: Id) -> Bool {
+  proved require is_in_order(knowledge, settled) and id < knowledge.size()
+  claim is_in_order(knowledge, settled)
+  claim result == can_settle(knowledge, old settled, id)
+  claim every other: Id {
+    settled.count_of(other) == (old settled).count_of(other) + Int(result and other == id)
+  }
+
+  claim every other in old settled { settled.has(other) }
+
   at = settled.partition_point(other => knowledge.is_at_least(other, id))
   if at < settled.size and not knowledge.is_at_least(id, settled[at]) { return false }
   settled.insert(at, id)
@@ -80,6 +135,12 @@ fn settle(knowledge: Knowledge, edit settled: List<Id>, id: Id) -> Bool {
 pub data Window { from: Size, to: Size }
 
 pub fn Board.window(self, id: Id) -> Window {
+  claim result.from <= result.to <= @settled.size
+  claim every at, other in @settled {
+    (at < result.from) == (@knowledge.verdict(other, id) == :beats)
+      and (at >= result.to) == (@knowledge.verdict(id, other) == :beats)
+  }
+
   Window {
     from: @settled.partition_point(other => @knowledge.verdict(other, id) == :beats),
     to: @settled.partition_point(other => @knowledge.verdict(id, other) != :beats),
@@ -111,4 +172,15 @@ pub fn Board.tiers(self) -> List<List<Id>> {
   }
 
   tiers
+}
+
+// Each item is known to beat or tie all that come after it.
+spec fn is_in_order(knowledge: Knowledge, ids: [Id]) -> Bool {
+  every j in 0..ids.size {
+    every i in 0..j { knowledge.is_at_least(ids[i], ids[j]) }
+  }
+}
+
+spec fn can_settle(knowledge: Knowledge, settled: [Id], id: Id) -> Bool {
+  every other in settled { knowledge.is_known(id, other) }
 }

@@ -86,6 +86,9 @@ pub fn Knowledge.learn(edit self, link: Link) -> ignorable BitSet {
   claim @size() == old @size() and @links.has(link)
   claim @links == old @links or @links == old @links + [link]
   claim @extends(old self)
+  claim every a: Id, b: Id {
+    if @is_at_least(a, b) and not (old self).is_at_least(a, b) { result.has(a) and result.has(b) }
+  }
 
   var affected = BitSet.new()
   if @is_known(link.upper, link.lower) {
@@ -110,6 +113,11 @@ fn connect(edit rows: [BitSet], upper: Id, lower: Id, edit affected: BitSet) {
       == (has(old rows, a, b) or (has(old rows, a, upper) and has(old rows, lower, b)))
   }
 
+  claim affected_all(old rows, rows, affected)
+  claim every id: Id {
+    if (old affected).has(id) { affected.has(id) }
+  }
+
   // A row that has an item already has all that's below it. So only these can be new to a row that
   // has `upper`, and none is new to one that has `lower`.
   var gained = copy rows[lower]
@@ -118,6 +126,11 @@ fn connect(edit rows: [BitSet], upper: Id, lower: Id, edit affected: BitSet) {
 
   for id in 0..rows.size {
     invariant rows.size == (old rows).size
+    invariant affected_all(old rows, rows, affected)
+    invariant every other: Id {
+      if (old affected).has(other) or gained.has(other) { affected.has(other) }
+    }
+
     invariant every a: Id, b: Id {
       has(rows, a, b)
         == (has(old rows, a, b) or (a < id and has(old rows, a, upper) and has(old rows, lower, b)))
@@ -149,6 +162,12 @@ spec fn is_closed(rows: [BitSet]) -> Bool {
 
 spec fn knows(rows: [BitSet], link: Link) -> Bool {
   has(rows, link.upper, link.lower) and has(rows, link.lower, link.upper) == link.is_tie
+}
+
+spec fn affected_all(before: [BitSet], after: [BitSet], affected: BitSet) -> Bool {
+  every a: Id, b: Id {
+    if has(after, a, b) and not has(before, a, b) { affected.has(a) and affected.has(b) }
+  }
 }
 
 // A possible ranking is a place for each item. The lower place wins, and equal places tie.
