@@ -4,7 +4,7 @@
 // when other items settle or leave.
 import bitset { BitSet }
 import splitmix
-import ./knowledge { Id, Knowledge, Link }
+import ./knowledge { Id, Knowledge, Link, fits_all }
 
 pub type Board {
   pub readonly knowledge: Knowledge,
@@ -153,6 +153,16 @@ pub data Ranks { best: Int, worst: Int }
 // At best an item is behind only those that are known to beat it, and at worst it's behind all that
 // it isn't known to beat or tie.
 pub fn Board.ranks(self, id: Id) -> Ranks {
+  // However the open questions are answered, the item's rank will be in this range.
+  claim every places: List<Int> {
+    if @has(id) and places.size >= @knowledge.size() and fits_all(places, @knowledge.links) {
+      result.best <= rank_in(places, @settled + @pending, id) <= result.worst
+    }
+  } by {
+    prove every other in @settled + @pending { other < @knowledge.size() }
+    rank_is_bounded(@knowledge, places, @settled + @pending, id)
+  }
+
   items = @settled + @pending
   Ranks {
     best: 1 + items.count(other => @knowledge.verdict(other, id) == :beats),
@@ -162,8 +172,35 @@ pub fn Board.ranks(self, id: Id) -> Ranks {
 
 // The settled order, with the items that tie grouped together.
 pub fn Board.tiers(self) -> List<List<Id>> {
+  claim is_tiered(@knowledge, result)
+  claim every id: Id {
+    @settled.has(id) == any tier in result { tier.has(id) }
+  }
+
   var tiers = List<List<Id>>()
-  for id in @settled {
+  for at, id in @settled {
+    invariant is_tiered(@knowledge, tiers) and every tier in tiers { tier.size > 0 }
+    invariant every tier in tiers {
+      every other in tier { @settled[..at].has(other) }
+    }
+
+    invariant every other in @settled[..at] {
+      any tier in tiers { tier.has(other) }
+    }
+
+    prove every tier in tiers {
+      every other in tier { @knowledge.is_at_least(other, id) }
+    }
+
+    prove if tiers.last() is some(last) {
+      every i, tier in tiers {
+        every other in tier {
+          @knowledge.is_at_least(id, other)
+            == (i == tiers.size - 1 and @knowledge.is_at_least(id, last[0]))
+        }
+      }
+    }
+
     if edit tiers.last() is some(tier) and @knowledge.is_at_least(id, tier[0]) {
       tier.push(id)
     } else {
@@ -183,4 +220,35 @@ spec fn is_in_order(knowledge: Knowledge, ids: [Id]) -> Bool {
 
 spec fn can_settle(knowledge: Knowledge, settled: [Id], id: Id) -> Bool {
   every other in settled { knowledge.is_known(id, other) }
+}
+
+// Items in one tier are known to tie, and each is known to beat all those in later tiers.
+pub spec fn is_tiered(knowledge: Knowledge, tiers: [List<Id>]) -> Bool {
+  every i, tier in tiers {
+    every j, other_tier in tiers {
+      every a in tier {
+        every b in other_tier { knowledge.is_at_least(a, b) == (i <= j) }
+      }
+    }
+  }
+}
+
+spec fn rank_in(places: [Int], items: [Id], id: Id) -> Int {
+  1 + items.count(other => other < places.size and id < places.size and places[other] < places[id])
+}
+
+proof fn rank_is_bounded(knowledge: Knowledge, places: [Int], items: [Id], id: Id) {
+  require id < places.size, every other in items { other < places.size }
+  require every other in items {
+    (knowledge.verdict(other, id) != :beats or places[other] < places[id])
+      and (not knowledge.is_at_least(id, other) or places[id] <= places[other])
+  }
+
+  claim 1 + items.count(other => knowledge.verdict(other, id) == :beats)
+    <= rank_in(places, items, id)
+  claim rank_in(places, items, id) <= 1 + items.count(other => not knowledge.is_at_least(id, other))
+
+  if items.size > 0 {
+    rank_is_bounded(knowledge, places, items[..items.size - 1], id)
+  }
 }

@@ -21,6 +21,14 @@ pub fn Questions.open(self, board: Board) -> List<Pair> {
 
 // Returns up to `limit` new questions, for pending items that aren't waiting for an answer.
 pub fn Questions.ask(edit self, board: Board, limit: Size, crowding: Size) -> List<Pair> {
+  claim @unanswered == old @unanswered + result and result.size <= limit
+  claim every pair in result { is_needed(board, pair) }
+  claim every pair in result {
+    every other in old @unanswered { not is_same_pair(pair, other) }
+  }
+
+  claim are_distinct(result)
+
   var open = @open(board), waiting = BitSet.new(), crowds = Map<Id, Int>()
   for pair in open {
     waiting.add(pair.item)
@@ -30,6 +38,16 @@ pub fn Questions.ask(edit self, board: Board, limit: Size, crowding: Size) -> Li
 
   var asked = List<Pair>()
   for item in board.pending {
+    invariant asked.size <= limit and are_distinct(asked)
+    invariant every pair in asked { is_needed(board, pair) and open.has(pair) }
+    invariant every pair in @unanswered {
+      if board.has(pair.item) and board.has(pair.pivot) { open.has(pair) }
+    }
+
+    invariant every pair in asked {
+      every other in @unanswered { not is_same_pair(pair, other) }
+    }
+
     if asked.size >= limit { break }
     if waiting.has(item) { continue }
     window = board.window(item)
@@ -58,4 +76,20 @@ pub fn Questions.drop_known(edit self, knowledge: Knowledge) {
 fn is_same_question(knowledge: Knowledge, a: Pair, b: Pair) -> Bool {
   (knowledge.ties(a.item, b.item) and knowledge.ties(a.pivot, b.pivot))
     or (knowledge.ties(a.item, b.pivot) and knowledge.ties(a.pivot, b.item))
+}
+
+pub spec fn is_needed(board: Board, pair: Pair) -> Bool {
+  board.has(pair.item)
+    and board.has(pair.pivot)
+    and not board.knowledge.is_known(pair.item, pair.pivot)
+}
+
+pub spec fn is_same_pair(a: Pair, b: Pair) -> Bool {
+  (a.item == b.item and a.pivot == b.pivot) or (a.item == b.pivot and a.pivot == b.item)
+}
+
+pub spec fn are_distinct(pairs: [Pair]) -> Bool {
+  every j in 0..pairs.size {
+    every i in 0..j { not is_same_pair(pairs[i], pairs[j]) }
+  }
 }
