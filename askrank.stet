@@ -7,7 +7,7 @@ import json { Json }
 import ./board { Board }
 import ./chains
 import ./knowledge { Id, Link }
-import ./questions { Pair, Questions }
+import ./questions { Pair, Questions, is_same_pair }
 
 const no_limit = Size.largest()
 
@@ -75,6 +75,11 @@ pub type Ranking<K: Key + Copy + Owned> {
   board: Board,
   questions: Questions,
 }
+  claim @keys.size == @board.knowledge.size()
+  claim every id, key in @keys { @ids.get(key) == id }
+  claim every key, id in @ids { id < @keys.size and @keys[id] == key }
+  // An answer that's accepted holds for good, and a question that's been asked stays asked.
+  claim every pub method { @keeps_verdicts(old self) and @keeps_spent(old self) }
 
 pub fn Ranking.new() -> Ranking<K> {
   Ranking { keys: [], ids: Map(), board: Board.new(), questions: Questions.of([]) }
@@ -113,6 +118,19 @@ pub fn Ranking.has(self, key: K) -> Bool { @present_id(key) is not none }
 // settled ones isn't asked about one that already has n + `crowding` questions out. Raise
 // `crowding` to keep more judges busy at the start, at the cost of more questions in all.
 pub fn Ranking.ask(edit self, limit: Size = no_limit, crowding: Size = 4) -> List<Question<K>> {
+  claim result.size <= limit
+  claim every question in result { @has(question.first) and @has(question.second) }
+  claim every question in result {
+    not (old self).is_spent(question.first, question.second)
+      and @is_spent(question.first, question.second)
+  }
+
+  claim every j, later in result {
+    every earlier in result[..j] {
+      earlier != later and earlier != Question { first: later.second, second: later.first }
+    }
+  }
+
   @questions.ask(@board, limit, crowding).map(pair => @question_of(pair))
 }
 
@@ -125,6 +143,12 @@ pub fn Ranking.open_questions(self) -> List<Question<K>> {
 // Accepts an answer about any two items, whether or not it was asked for and however late it is,
 // unless it contradicts earlier ones.
 pub fn Ranking.answer(edit self, first: K, verdict: Verdict, second: K) fails Refusal<K> {
+  spec known = (old self).verdict(first, second)
+  spec are_added = old @ids.has(first) and old @ids.has(second)
+
+  claim succeeds == (are_added and first != second and (known is none or known == verdict))
+  claim if succeeds { @verdict(first, second) == verdict } else { identical(self, old self) }
+
   link = Link.of(@id_of(first), verdict, @id_of(second))
   if link.upper == link.lower { fail :compared_with_itself(first) }
   if @board.knowledge.contradicts(link) {
@@ -141,7 +165,21 @@ pub fn Ranking.verdict(self, first: K, second: K) -> Verdict? {
 }
 
 // Returns the settled items, best first. Those that tie share a list, in the order they were added.
-pub fn Ranking.order(self) -> List<List<K>> { @board.tiers().map(tier => @keys_of(tier.sorted())) }
+pub fn Ranking.order(self) -> List<List<K>> {
+  claim every i, tier in result {
+    every j, later in result {
+      every a in tier {
+        every b in later {
+          if i <= j {
+            @verdict(a, b) == if i == j { Verdict.ties } else { Verdict.beats }
+          }
+        }
+      }
+    }
+  }
+
+  @board.tiers().map(tier => @keys_of(tier.sorted()))
+}
 
 // Returns the items that haven't settled, in the order that they were added.
 pub fn Ranking.pending(self) -> List<K> { @keys_of(@board.pending.sorted()) }
@@ -220,4 +258,24 @@ fn Ranking.answer_of(self, link: Link) -> Answer<K> {
 
 fn Ranking.question_of(self, pair: Pair) -> Question<K> {
   Question { first: @keys[pair.item], second: @keys[pair.pivot] }
+}
+
+// Whether the answer about two items is known, or has been asked for either way round.
+pub spec fn Ranking.is_spent(self, a: K, b: K) -> Bool {
+  @ids.get(a) is some(item)
+    and @ids.get(b) is some(pivot)
+    and (@board.knowledge.is_known(item, pivot)
+      or any pair in @questions.unanswered { is_same_pair(pair, Pair { item, pivot }) })
+}
+
+pub spec fn Ranking.keeps_verdicts(self, earlier: Ranking<K>) -> Bool {
+  every a: K, b: K {
+    if earlier.verdict(a, b) is some(known) { @verdict(a, b) == known }
+  }
+}
+
+pub spec fn Ranking.keeps_spent(self, earlier: Ranking<K>) -> Bool {
+  every a: K, b: K {
+    if earlier.is_spent(a, b) { @is_spent(a, b) }
+  }
 }
