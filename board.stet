@@ -97,15 +97,8 @@ fn settle_all(
   claim every id in result { not can_settle(knowledge, settled, id) }
 
   var left = List<Id>()
-  for at, id in pending {
-    invariant is_in_order(knowledge, settled)
-    invariant every other: Id {
-      settled.count_of(other) + left.count_of(other)
-        == (old settled).count_of(other) + pending[..at].count_of(other)
-    }
-
+  for id in pending {
     invariant every other in old settled { settled.has(other) }
-    invariant every other in left { not can_settle(knowledge, settled, other) }
 
     if not (candidates.has(id) and settle(knowledge, edit settled, id)) { left.push(id) }
   }

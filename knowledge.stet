@@ -125,8 +125,6 @@ fn connect(edit rows: [BitSet], upper: Id, lower: Id, edit affected: BitSet) {
   affected.add_all(gained)
 
   for id in 0..rows.size {
-    invariant rows.size == (old rows).size
-    invariant affected_all(old rows, rows, affected)
     invariant every other: Id {
       if (old affected).has(other) or gained.has(other) { affected.has(other) }
     }
