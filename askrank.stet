@@ -87,6 +87,9 @@ pub fn Ranking.new() -> Ranking<K> {
 
 // Adds an item, which is pending until it's known against every settled one.
 pub fn Ranking.add(edit self, take key: K) fails Refusal<K> {
+  claim fails == old @ids.has(key)
+  claim if succeeds { @has(key) } else { identical(self, old self) }
+
   id = @register(key)
   @board.enter(id)
 }
@@ -176,6 +179,11 @@ pub fn Ranking.order(self) -> List<List<K>> {
         }
       }
     }
+  }
+
+  // It has just the items that are in the ranking and aren't pending.
+  claim every id, key in @keys {
+    (@has(key) and not @board.pending.has(id)) == any tier in result { tier.has(key) }
   }
 
   @board.tiers().map(tier => @keys_of(tier.sorted()))
