@@ -16,3 +16,13 @@
 5. Nothing that's known is lost or made up, however late an answer comes and whoever settles or leaves.
 6. An item's best and worst rank are exactly the best and worst that it could still take.
 7. Every item settles if the questions get answered.
+
+## Other rules
+- A settled item stays settled until it's removed, but its rank can still move while others are pending.
+- Pending items get their turns in a shuffled order, which is the same for the same calls.
+- A question closes when its answer follows from others, or when one of its items is removed. If the
+  item is put back, the question is in `open_questions` again, and `ask` doesn't repeat it.
+- A question isn't asked while another is open that only differs from it by items that tie.
+- An answer that was already known is accepted. It's kept once, and may appear in a later chain.
+- An answer that compares an item with itself is refused, even if it says that they tie.
+- If `bounds` has a choice of items that tie, it may name any of them.
