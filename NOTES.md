@@ -26,3 +26,4 @@
 - An answer that was already known is accepted. It's kept once, and may appear in a later chain.
 - An answer that compares an item with itself is refused, even if it says that they tie.
 - If `bounds` has a choice of items that tie, it may name any of them.
+- A question that a snapshot lists twice, either way round, counts once, as it was first listed.

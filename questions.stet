@@ -8,11 +8,24 @@ import ./knowledge { Id, Knowledge }
 // When it's asked, `item` is pending and `pivot` is settled.
 pub data Pair { item: Id, pivot: Id }
 
+fn Pair.unordered(self) -> (Id, Id) { (min(@item, @pivot), max(@item, @pivot)) }
+
 // The pairs that have been asked, oldest first, and whose answers aren't known yet. A pair stays
 // here when one of its items is removed, so that it isn't asked again if the item comes back.
 pub type Questions { pub readonly unanswered: List<Pair> }
+  claim are_distinct(@unanswered)
 
-pub fn Questions.of(take unanswered: List<Pair>) -> Questions { Questions { unanswered } }
+// A pair that's listed again, either way round, counts once.
+pub fn Questions.of(pairs: [Pair]) -> Questions {
+  var unanswered = List<Pair>(), seen = Set<(Id, Id)>()
+  for pair in pairs {
+    invariant every other in unanswered { seen.has(other.unordered()) }
+
+    if seen.add(pair.unordered()) { unanswered.push(pair) }
+  }
+
+  Questions { unanswered }
+}
 
 // The unanswered pairs whose items are both on the board.
 pub fn Questions.open(self, board: Board) -> List<Pair> {

@@ -47,6 +47,13 @@ test "a snapshot that makes no sense is refused" {
   expect Ranking.restore(Snapshot { ..good, pending: ["fern"] }) fails :never_added("fern")
 }
 
+test "a question that a snapshot lists twice, either way round, is open once" {
+  var snapshot = under_way().snapshot()
+  (first, second) = each(("dune", "birch"), ("birch", "dune"))
+  snapshot.unanswered.push(Question<Text> { first, second })
+  expect Ranking.restore(snapshot).open_questions() == under_way().open_questions()
+}
+
 type Key = a | b | c | d
 
 test "any snapshot is refused, or gives a ranking that can be finished" (drawn: Snapshot<Key>) {
