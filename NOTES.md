@@ -5,7 +5,11 @@
   C after B has left, and a chain may name B. Otherwise a removal would widen other items' bounds.
 - **Is a key that comes back the same item?** Here it is. `put_back` returns it with all that was
   known of it, and `add` refuses the key, so that a revised essay can't inherit the old one's answers.
-- **Can an accepted answer be taken back?** The spec doesn't say so, and the first answer wins.
+- **Can an accepted answer be taken back?** The spec doesn't say so, and the first answer wins,
+  unless the caller strikes it from a snapshot.
+- **May a question be asked again once its answer is struck?** Here it may not. Each question that the
+  answer had closed is in `open_questions` again, so a caller who only uses `ask` has to look there
+  after an undo. A snapshot that has no `asked` list only remembers its unanswered questions.
 
 ## Rules that must always hold
 1. The settled order agrees with every answer that was accepted.

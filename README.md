@@ -52,7 +52,8 @@ can be anything that a Map's can.
 | `remove(key)`, `put_back(key)` | Take an item out and return it. Answers about it still count while it's out, even late ones. |
 | `snapshot()`, `Ranking.restore(snapshot)` | Turn a ranking into plain data, which `json` and `bytes` can write, and back. |
 
-To undo a mistaken answer, strike it from a snapshot's `answers` and restore that.
+To undo a mistaken answer, strike it from a snapshot's `answers` and restore that. Any question
+that it had closed, including its own, is then in `open_questions` again, and `ask` won't repeat it.
 
 ## How many questions it asks
 

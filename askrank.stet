@@ -7,7 +7,7 @@ import json { Json }
 import ./board { Board }
 import ./chains
 import ./knowledge { Id, Link }
-import ./questions { Pair, Questions, is_same_pair }
+import ./questions { Pair, Questions }
 
 const no_limit = Size.largest()
 
@@ -35,6 +35,8 @@ pub data Snapshot<K: Owned> {
   pending: List<K>,
   answers: List<Answer<K>>,
   unanswered: List<Question<K>>,
+  // Every question that was asked, oldest first. Snapshots from before this field don't have it.
+  asked: List<Question<K>> = [],
 }
 
 pub Answer<K: Owned + Json> is Json
@@ -78,11 +80,18 @@ pub type Ranking<K: Key + Copy + Owned> {
   claim @keys.size == @board.knowledge.size()
   claim every id, key in @keys { @ids.get(key) == id }
   claim every key, id in @ids { id < @keys.size and @keys[id] == key }
-  // An answer that's accepted holds for good, and a question that's been asked stays asked.
-  claim every pub method { @keeps_verdicts(old self) and @keeps_spent(old self) }
+  claim every pair in @questions.asked { pair.item < @keys.size and pair.pivot < @keys.size }
+  claim @questions.is_current(@board.knowledge)
+  // An answer that's accepted holds for good.
+  claim every pub method { @keeps_verdicts(old self) }
+  // Only `ask` asks a question, and none is forgotten.
+  claim every pub method except [ask] { @has_same_questions(old self) }
 
 pub fn Ranking.new() -> Ranking<K> {
-  Ranking { keys: [], ids: Map(), board: Board.new(), questions: Questions.of([]) }
+  claim every a: K, b: K { not result.was_asked(a, b) }
+
+  board = Board.new()
+  Ranking { keys: [], ids: Map(), questions: Questions.of([], board.knowledge), board }
 }
 
 // Adds an item, which is pending until it's known against every settled one.
@@ -123,9 +132,15 @@ pub fn Ranking.has(self, key: K) -> Bool { @present_id(key) is not none }
 pub fn Ranking.ask(edit self, limit: Size = no_limit, crowding: Size = 4) -> List<Question<K>> {
   claim result.size <= limit
   claim every question in result { @has(question.first) and @has(question.second) }
+  claim every question in result { @verdict(question.first, question.second) is none }
   claim every question in result {
-    not (old self).is_spent(question.first, question.second)
-      and @is_spent(question.first, question.second)
+    not (old self).was_asked(question.first, question.second)
+      and not (old self).was_asked(question.second, question.first)
+  }
+
+  claim every first: K, second: K {
+    @was_asked(first, second)
+      == ((old self).was_asked(first, second) or result.has(Question { first, second }))
   }
 
   claim every j, later in result {
@@ -160,6 +175,7 @@ pub fn Ranking.answer(edit self, first: K, verdict: Verdict, second: K) fails Re
 
   @board.learn(link)
   @questions.drop_known(@board.knowledge)
+  proof questions.closed_stay_closed(@questions.asked, old @board.knowledge, @board.knowledge)
 }
 
 // Returns how the first item compares with the second, if that follows from the answers so far.
@@ -215,11 +231,13 @@ pub fn Ranking.snapshot(self) -> Snapshot<K> {
     pending: @keys_of(@board.pending),
     answers: @board.knowledge.links.map(link => @answer_of(link)),
     unanswered: @questions.unanswered.map(pair => @question_of(pair)),
+    asked: @questions.asked.map(pair => @question_of(pair)),
   }
 }
 
 // Carries on from a snapshot. Its answers are checked again, and an item only settles if they bear
-// that out, so a snapshot that has been edited can't give a wrong order.
+// that out, so a snapshot that has been edited can't give a wrong order. If an answer has been
+// struck from it, the questions which that answer had closed are open again.
 pub fn Ranking.restore(snapshot: Snapshot<K>) -> Ranking<K> fails Refusal<K> {
   var ranking = Ranking<K>.new()
   for key in snapshot.items { _ = ranking.register(key) }
@@ -230,17 +248,23 @@ pub fn Ranking.restore(snapshot: Snapshot<K>) -> Ranking<K> fails Refusal<K> {
     ranking.board.enter_at(id, ranking.board.pending.size)
   }
 
-  ranking.questions = Questions.of(snapshot.unanswered.map(question => {
+  asked = (snapshot.asked + snapshot.unanswered).map(question => {
     Pair { item: ranking.id_of(question.first), pivot: ranking.id_of(question.second) }
-  }))
+  })
 
-  ranking.questions.drop_known(ranking.board.knowledge)
+  ranking.questions = Questions.of(asked, ranking.board.knowledge)
   ranking
 }
 
 fn Ranking.register(edit self, take key: K) -> Id fails Refusal<K> {
   if @ids.has(key) { fail :already_added(key) }
   id = @board.register()
+  proof filter_same(
+    @questions.asked,
+    pair => not (old @board.knowledge).is_known(pair.item, pair.pivot),
+    pair => not @board.knowledge.is_known(pair.item, pair.pivot),
+  )
+
   @ids[key] = id
   @keys.push(key)
   id
@@ -268,12 +292,11 @@ fn Ranking.question_of(self, pair: Pair) -> Question<K> {
   Question { first: @keys[pair.item], second: @keys[pair.pivot] }
 }
 
-// Whether the answer about two items is known, or has been asked for either way round.
-pub spec fn Ranking.is_spent(self, a: K, b: K) -> Bool {
-  @ids.get(a) is some(item)
-    and @ids.get(b) is some(pivot)
-    and (@board.knowledge.is_known(item, pivot)
-      or any pair in @questions.unanswered { is_same_pair(pair, Pair { item, pivot }) })
+// Whether `ask` has returned this question, this way round.
+pub spec fn Ranking.was_asked(self, first: K, second: K) -> Bool {
+  @ids.get(first) is some(item)
+    and @ids.get(second) is some(pivot)
+    and @questions.asked.has(Pair { item, pivot })
 }
 
 pub spec fn Ranking.keeps_verdicts(self, earlier: Ranking<K>) -> Bool {
@@ -282,8 +305,6 @@ pub spec fn Ranking.keeps_verdicts(self, earlier: Ranking<K>) -> Bool {
   }
 }
 
-pub spec fn Ranking.keeps_spent(self, earlier: Ranking<K>) -> Bool {
-  every a: K, b: K {
-    if earlier.is_spent(a, b) { @is_spent(a, b) }
-  }
+pub spec fn Ranking.has_same_questions(self, other: Ranking<K>) -> Bool {
+  every a: K, b: K { @was_asked(a, b) == other.was_asked(a, b) }
 }

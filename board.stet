@@ -33,6 +33,12 @@ pub fn Board.has(self, id: Id) -> Bool { @present.has(id) }
 pub fn Board.register(edit self) -> Id {
   claim result == old @knowledge.size() and @knowledge.size() == result + 1
   claim @knowledge.extends(old @knowledge)
+  claim every a: Id, b: Id {
+    if a != result {
+      @knowledge.is_at_least(a, b) == (old @knowledge).is_at_least(a, b)
+    }
+  }
+
   claim every id: Id { @has(id) == (old self).has(id) }
 
   @knowledge.add_item()

@@ -1,4 +1,4 @@
-// Chooses the questions to ask, and remembers those that are still out.
+// Chooses the questions to ask, and remembers all that it has asked.
 //
 // Each pending item does its own binary search of the settled order, one question at a time.
 import bitset { BitSet }
@@ -10,21 +10,29 @@ pub data Pair { item: Id, pivot: Id }
 
 fn Pair.unordered(self) -> (Id, Id) { (min(@item, @pivot), max(@item, @pivot)) }
 
-// The pairs that have been asked, oldest first, and whose answers aren't known yet. A pair stays
-// here when one of its items is removed, so that it isn't asked again if the item comes back.
-pub type Questions { pub readonly unanswered: List<Pair> }
-  claim are_distinct(@unanswered)
+pub type Questions {
+  // Every pair that's been asked, oldest first. None is forgotten, since its answer may be needed
+  // again when an item is put back or another answer is undone.
+  pub readonly asked: List<Pair>,
+  // Those whose answers aren't known, kept apart so that no call has to search them all.
+  pub readonly unanswered: List<Pair>,
+}
+  claim are_distinct(@asked)
 
 // A pair that's listed again, either way round, counts once.
-pub fn Questions.of(pairs: [Pair]) -> Questions {
-  var unanswered = List<Pair>(), seen = Set<(Id, Id)>()
-  for pair in pairs {
-    invariant every other in unanswered { seen.has(other.unordered()) }
+pub fn Questions.of(pairs: [Pair], knowledge: Knowledge) -> Questions {
+  claim result.is_current(knowledge)
+  claim every pair in result.asked { pairs.has(pair) }
 
-    if seen.add(pair.unordered()) { unanswered.push(pair) }
+  var asked = List<Pair>(), seen = Set<(Id, Id)>()
+  for pair in pairs {
+    invariant every other in asked { seen.has(other.unordered()) }
+
+    if seen.add(pair.unordered()) { asked.push(pair) }
   }
 
-  Questions { unanswered }
+  unanswered = asked.filter(pair => not knowledge.is_known(pair.item, pair.pivot))
+  Questions { asked, unanswered }
 }
 
 // The unanswered pairs whose items are both on the board.
@@ -34,13 +42,10 @@ pub fn Questions.open(self, board: Board) -> List<Pair> {
 
 // Returns up to `limit` new questions, for pending items that aren't waiting for an answer.
 pub fn Questions.ask(edit self, board: Board, limit: Size, crowding: Size) -> List<Pair> {
-  claim @unanswered == old @unanswered + result and result.size <= limit
+  proved require @is_current(board.knowledge)
+  claim @is_current(board.knowledge)
+  claim @asked == old @asked + result and result.size <= limit
   claim every pair in result { is_needed(board, pair) }
-  claim every pair in result {
-    every other in old @unanswered { not is_same_pair(pair, other) }
-  }
-
-  claim are_distinct(result)
 
   var open = @open(board), waiting = BitSet.new(), crowds = Map<Id, Int>()
   for pair in open {
@@ -49,19 +54,19 @@ pub fn Questions.ask(edit self, board: Board, limit: Size, crowding: Size) -> Li
     crowds.increment(pair.pivot)
   }
 
-  var asked = List<Pair>()
+  var chosen = List<Pair>()
   for item in board.pending {
-    invariant asked.size <= limit and are_distinct(asked)
-    invariant every pair in asked { is_needed(board, pair) and open.has(pair) }
+    invariant chosen.size <= limit and are_distinct(chosen)
+    invariant every pair in chosen { is_needed(board, pair) and open.has(pair) }
     invariant every pair in @unanswered {
       if board.has(pair.item) and board.has(pair.pivot) { open.has(pair) }
     }
 
-    invariant every pair in asked {
+    invariant every pair in chosen {
       every other in @unanswered { not is_same_pair(pair, other) }
     }
 
-    if asked.size >= limit { break }
+    if chosen.size >= limit { break }
     if waiting.has(item) { continue }
     window = board.window(item)
     pair = Pair { item, pivot: board.settled[(window.from + window.to) / 2] }
@@ -73,11 +78,12 @@ pub fn Questions.ask(edit self, board: Board, limit: Size, crowding: Size) -> Li
 
     crowds.increment(pair.pivot)
     open.push(pair)
-    asked.push(pair)
+    chosen.push(pair)
   }
 
-  @unanswered.extend(asked)
-  asked
+  @asked.extend(chosen)
+  @unanswered.extend(chosen)
+  chosen
 }
 
 // Drops each question whose answer has been given, or follows from those that have.
@@ -89,6 +95,11 @@ pub fn Questions.drop_known(edit self, knowledge: Knowledge) {
 fn is_same_question(knowledge: Knowledge, a: Pair, b: Pair) -> Bool {
   (knowledge.ties(a.item, b.item) and knowledge.ties(a.pivot, b.pivot))
     or (knowledge.ties(a.item, b.pivot) and knowledge.ties(a.pivot, b.item))
+}
+
+// Whether `unanswered` has kept up with what's known.
+pub spec fn Questions.is_current(self, knowledge: Knowledge) -> Bool {
+  @unanswered == @asked.filter(pair => not knowledge.is_known(pair.item, pair.pivot))
 }
 
 pub spec fn is_needed(board: Board, pair: Pair) -> Bool {
@@ -105,4 +116,15 @@ pub spec fn are_distinct(pairs: [Pair]) -> Bool {
   every j in 0..pairs.size {
     every i in 0..j { not is_same_pair(pairs[i], pairs[j]) }
   }
+}
+
+// What's known only grows, so it's enough to look again at the pairs that were unanswered.
+pub proof fn closed_stay_closed(pairs: [Pair], before: Knowledge, after: Knowledge) {
+  require after.extends(before)
+  claim pairs.filter(pair => not after.is_known(pair.item, pair.pivot))
+    == pairs
+      .filter(pair => not before.is_known(pair.item, pair.pivot))
+      .filter(pair => not after.is_known(pair.item, pair.pivot))
+
+  if pairs.size > 0 { closed_stay_closed(pairs[..pairs.size - 1], before, after) }
 }

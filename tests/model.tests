@@ -52,14 +52,17 @@ fn Model.open_questions(self) -> List<Question<Int>> {
 }
 
 fn Model.was_accepted(self, answer: Answer<Int>) -> Bool {
-  Answer { first, verdict, second } = answer
-  turned: Verdict = match verdict {
+  @accepted.has(answer) or @accepted.has(turned(answer))
+}
+
+fn turned(answer: Answer<Int>) -> Answer<Int> {
+  verdict: Verdict = match answer.verdict {
     :beats => :loses_to
     :ties => :ties
     :loses_to => :beats
   }
 
-  @accepted.has(answer) or @accepted.has(Answer { first: second, verdict: turned, second: first })
+  Answer { first: answer.second, verdict, second: answer.first }
 }
 
 type Item = Int where 0 <= it < item_count
@@ -70,6 +73,7 @@ type Step =
   | put_back(Item)
   | ask(Item)
   | restart
+  | undo(u8)  // Strikes an answer from a snapshot, and restores that.
   | volunteer(Item, Verdict, Item)
   | reply(u8, Verdict)  // To any question that was ever asked, so it may be late or a repeat.
 
@@ -100,6 +104,7 @@ fn Trial.run(edit self, step: Step) {
       @ranking = Ranking.restore(snapshot)
       expect @ranking.snapshot() == snapshot
     }
+    :undo(pick) => @undo(pick)
     :volunteer(first, verdict, second) => @answer(first, verdict, second)
     :reply(pick, verdict) => if not @model.asked.is_empty() {
       Question { first, second } =
@@ -108,10 +113,19 @@ fn Trial.run(edit self, step: Step) {
     }
   }
 
-  expect not settled_before.any(item => @ranking.pending().has(item))
+  expect step is :undo(_) or not settled_before.any(item => @ranking.pending().has(item))
   @check_order()
   @check_items()
   expect @ranking.open_questions() == @model.open_questions()
+}
+
+fn Trial.undo(edit self, pick: u8) {
+  var snapshot = @ranking.snapshot()
+  if snapshot.answers.is_empty() { return }
+  struck = snapshot.answers.remove(Int(pick) % snapshot.answers.size)
+  @ranking = Ranking.restore(snapshot)
+  @model.accepted.retain(answer => answer != struck and answer != turned(struck))
+  @model.worlds = worlds_that_fit(all_worlds, @model.accepted)
 }
 
 fn Trial.ask(edit self, limit: Size) {
@@ -229,13 +243,14 @@ test "long sessions give the model's results" {
     for _ in 0..40 {
       (item, other) = (Item(rng.below(item_count)), Item(rng.below(item_count)))
       verdict = Verdict.all[rng.below(3)]
-      trial.run(match rng.below(13) {
+      trial.run(match rng.below(14) {
         0..=2 => :add(item)
         3 => :remove(item)
         4..=5 => :put_back(item)
         6..=8 => :ask(item)
         9 => :volunteer(item, verdict, other)
         10 => :restart
+        11 => :undo(u8(item))
         else => :reply(u8(item), verdict)
       })
     }

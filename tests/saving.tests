@@ -1,5 +1,6 @@
 import askrank { Answer, Question, Ranking, Snapshot }
 import bytes
+import codec
 import json
 
 // Three essays have settled, "dune" has a question out, and "echo" has left.
@@ -13,16 +14,23 @@ fn under_way() -> Ranking<Text> {
   ranking
 }
 
-// Users keep these files, so a later version has to go on reading this one.
-const saved = `{"items":["ash","birch","cove","dune","echo"],`
+// Users keep these files, so a later version has to go on reading them. The first version didn't
+// write `asked`.
+const first_json = `{"items":["ash","birch","cove","dune","echo"],`
   + `"settled":["ash","birch","cove"],"pending":["dune"],`
   + `"answers":[{"first":"ash","verdict":"beats","second":"birch"},`
   + `{"first":"birch","verdict":"beats","second":"cove"}],`
   + `"unanswered":[{"first":"dune","second":"birch"}]}`
 
+const first_bytes = "85f6096c28c667f5b183e6654361736845626972636844636f76654464756e65446563686f"
+  + "a203257fd68bc090456269726368c01e0a4361736844636f7665c01e0a45626972636863436173684562697263"
+  + "6844636f7665a102257fc0904562697263684464756e65614464756e65"
+
+const latest_json = first_json.trim_suffix(`}`) + `,"asked":[{"first":"dune","second":"birch"}]}`
+
 test "a ranking that's read back from JSON doesn't ask its open question again" {
-  expect json.encode(under_way().snapshot()) == saved
-  var ranking = Ranking.restore(json.decode<Snapshot<Text>>(saved))
+  expect json.encode(under_way().snapshot()) == latest_json
+  var ranking = Ranking.restore(json.decode<Snapshot<Text>>(each(first_json, latest_json)))
   expect ranking.order() == under_way().order() and not ranking.has("echo")
   expect ranking.ask() == []
   expect ranking.open_questions() == [Question<Text> { first: "dune", second: "birch" }]
@@ -33,10 +41,32 @@ test "a snapshot reads back from bytes" {
   expect bytes.try_decode<Snapshot<Text>>(bytes.encode(snapshot)) == snapshot
 }
 
+test "the first version's bytes are still read" {
+  saved = codec.from_hex(first_bytes) else panic("it's hex")
+  snapshot = bytes.try_decode<Snapshot<Text>>(saved) else panic("it wasn't read")
+  expect Ranking.restore(snapshot).snapshot() == under_way().snapshot()
+}
+
 test "if a mistaken answer is struck from a snapshot, what rested on it is pending again" {
   var snapshot = under_way().snapshot()
   snapshot.answers.retain(answer => answer.second != "cove")
   expect Ranking.restore(snapshot).pending() == ["cove", "dune"]
+}
+
+test "undoing an answer reopens the questions that it closed, and none is asked again" {
+  var ranking = Ranking<Text>.new()
+  for key in ["a", "b", "c"] { ranking.add(key) }
+  c_or_a = Question<Text> { first: "c", second: "a" }
+  expect ranking.ask() == [c_or_a, Question<Text> { first: "b", second: "a" }]
+  ranking.answer("a", :beats, "b")
+  ranking.answer("b", :beats, "c")
+  expect ranking.open_questions() == []
+
+  var snapshot = ranking.snapshot()
+  _ = snapshot.answers.pop()
+  ranking = Ranking.restore(snapshot)
+  ranking.answer("c", :beats, "b")
+  expect ranking.ask() == [] and ranking.open_questions() == [c_or_a]
 }
 
 test "a snapshot that makes no sense is refused" {
@@ -45,6 +75,8 @@ test "a snapshot that makes no sense is refused" {
   expect Ranking.restore(Snapshot { ..good, answers: good.answers + [wrong] }) fails :contradicts(_)
   expect Ranking.restore(Snapshot { ..good, pending: ["ash"] }) fails :already_added("ash")
   expect Ranking.restore(Snapshot { ..good, pending: ["fern"] }) fails :never_added("fern")
+  stray = Question<Text> { first: "ash", second: "fern" }
+  expect Ranking.restore(Snapshot { ..good, asked: [stray] }) fails :never_added("fern")
 }
 
 test "a question that a snapshot lists twice, either way round, is open once" {
