@@ -84,11 +84,14 @@ pub type Ranking<K: Key + Copy + Owned> {
   claim @questions.is_current(@board.knowledge)
   // An answer that's accepted holds for good.
   claim every pub method { @keeps_verdicts(old self) }
+  // Only `answer` records an answer, and none is forgotten.
+  claim every pub method except [answer] { @has_same_answers(old self) }
   // Only `ask` asks a question, and none is forgotten.
   claim every pub method except [ask] { @has_same_questions(old self) }
 
 pub fn Ranking.new() -> Ranking<K> {
   claim every a: K, b: K { not result.was_asked(a, b) }
+  claim every a: K, said: Verdict, b: K { not result.was_answered(a, said, b) }
 
   board = Board.new()
   Ranking { keys: [], ids: Map(), questions: Questions.of([], board.knowledge), board }
@@ -167,6 +170,13 @@ pub fn Ranking.answer(edit self, first: K, verdict: Verdict, second: K) fails Re
   claim succeeds == (are_added and first != second and (known is none or known == verdict))
   claim if succeeds { @verdict(first, second) == verdict } else { identical(self, old self) }
 
+  // It records this answer, which can be read either way round, and no other.
+  claim every a: K, said: Verdict, b: K {
+    is_this = (a == first and said == verdict and b == second)
+      or (a == second and said == opposite(verdict) and b == first)
+    @was_answered(a, said, b) == ((old self).was_answered(a, said, b) or (succeeds and is_this))
+  }
+
   link = Link.of(@id_of(first), verdict, @id_of(second))
   if link.upper == link.lower { fail :compared_with_itself(first) }
   if @board.knowledge.contradicts(link) {
@@ -180,6 +190,15 @@ pub fn Ranking.answer(edit self, first: K, verdict: Verdict, second: K) fails Re
 
 // Returns how the first item compares with the second, if that follows from the answers so far.
 pub fn Ranking.verdict(self, first: K, second: K) -> Verdict? {
+  claim every said: Verdict {
+    if @was_answered(first, said, second) { result == said }
+  }
+
+  // Nothing is made up.
+  claim every places: List<Int> {
+    if result is not none and @allows(places) { result == @verdict_in(places, first, second) }
+  }
+
   @board.knowledge.verdict(try @ids.get(first), try @ids.get(second))
 }
 
@@ -299,6 +318,42 @@ pub spec fn Ranking.was_asked(self, first: K, second: K) -> Bool {
     and @questions.asked.has(Pair { item, pivot })
 }
 
+// Whether `answer` has accepted this, either way round.
+pub spec fn Ranking.was_answered(self, first: K, verdict: Verdict, second: K) -> Bool {
+  @ids.get(first) is some(a)
+    and @ids.get(second) is some(b)
+    and @board.knowledge.was_told(a, verdict, b)
+}
+
+pub spec fn opposite(verdict: Verdict) -> Verdict {
+  match verdict {
+    :beats => :loses_to
+    :ties => :ties
+    :loses_to => :beats
+  }
+}
+
+// A possible outcome is a place for each item, in the order that they were added. The lower place
+// wins, and equal places tie.
+pub spec fn Ranking.verdict_in(self, places: [Int], first: K, second: K) -> Verdict? {
+  knowledge.verdict_in(places, try @ids.get(first), try @ids.get(second))
+}
+
+// Whether an outcome fits every answer that was accepted.
+pub spec fn Ranking.allows(self, places: [Int]) -> Bool { @board.knowledge.allows(places) }
+
+// Only the caller's answers rule an outcome out.
+pub proof fn allows_what_fits<K: Key + Copy + Owned>(ranking: Ranking<K>, places: [Int]) {
+  require places.size >= ranking.keys.size
+  claim ranking.allows(places) == every a: K, said: Verdict, b: K {
+    if ranking.was_answered(a, said, b) { ranking.verdict_in(places, a, b) == said }
+  }
+
+  prove every link in ranking.board.knowledge.links {
+    ranking.was_answered(ranking.keys[link.upper], link.verdict(), ranking.keys[link.lower])
+  }
+}
+
 pub spec fn Ranking.keeps_verdicts(self, earlier: Ranking<K>) -> Bool {
   every a: K, b: K {
     if earlier.verdict(a, b) is some(known) { @verdict(a, b) == known }
@@ -307,4 +362,8 @@ pub spec fn Ranking.keeps_verdicts(self, earlier: Ranking<K>) -> Bool {
 
 pub spec fn Ranking.has_same_questions(self, other: Ranking<K>) -> Bool {
   every a: K, b: K { @was_asked(a, b) == other.was_asked(a, b) }
+}
+
+pub spec fn Ranking.has_same_answers(self, other: Ranking<K>) -> Bool {
+  every a: K, said: Verdict, b: K { @was_answered(a, said, b) == other.was_answered(a, said, b) }
 }

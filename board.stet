@@ -4,7 +4,7 @@
 // when other items settle or leave.
 import bitset { BitSet }
 import splitmix
-import ./knowledge { Id, Knowledge, Link, fits_all }
+import ./knowledge { Id, Knowledge, Link, fits_all, with_link }
 
 pub type Board {
   pub readonly knowledge: Knowledge,
@@ -32,7 +32,7 @@ pub fn Board.has(self, id: Id) -> Bool { @present.has(id) }
 // Numbers a new item, which isn't on the board until it enters.
 pub fn Board.register(edit self) -> Id {
   claim result == old @knowledge.size() and @knowledge.size() == result + 1
-  claim @knowledge.extends(old @knowledge)
+  claim @knowledge.extends(old @knowledge) and @knowledge.links == old @knowledge.links
   claim every a: Id, b: Id {
     if a != result {
       @knowledge.is_at_least(a, b) == (old @knowledge).is_at_least(a, b)
@@ -74,7 +74,7 @@ pub fn Board.learn(edit self, link: Link) {
   require link.upper < @knowledge.size(), link.lower < @knowledge.size()
   require not @knowledge.contradicts(link)
   claim @knowledge.size() == old @knowledge.size() and @knowledge.extends(old @knowledge)
-  claim @knowledge.links.has(link)
+  claim @knowledge.links == with_link(old @knowledge.links, link)
   claim every id: Id { @has(id) == (old self).has(id) }
 
   affected = @knowledge.learn(link)

@@ -83,8 +83,7 @@ pub fn Knowledge.contradicts(self, link: Link) -> Bool {
 // Records an answer and all that follows from it. Returns the items that more is now known about.
 pub fn Knowledge.learn(edit self, link: Link) -> ignorable BitSet {
   require link.upper < @size(), link.lower < @size(), not @contradicts(link)
-  claim @size() == old @size() and @links.has(link)
-  claim @links == old @links or @links == old @links + [link]
+  claim @size() == old @size() and @links == with_link(old @links, link)
   claim @extends(old self)
   claim every a: Id, b: Id {
     if @is_at_least(a, b) and not (old self).is_at_least(a, b) { result.has(a) and result.has(b) }
@@ -168,6 +167,18 @@ spec fn affected_all(before: [BitSet], after: [BitSet], affected: BitSet) -> Boo
   }
 }
 
+// An answer that's given again is kept once.
+pub spec fn with_link(links: [Link], link: Link) -> [Link] {
+  if links.has(link) { links } else { links + [link] }
+}
+
+// Whether this very answer was recorded, whichever way round it was put.
+pub spec fn Knowledge.was_told(self, first: Id, verdict: Verdict, second: Id) -> Bool {
+  is_tie = verdict == :ties
+  (verdict != :loses_to and @links.has(Link { upper: first, lower: second, is_tie }))
+    or (verdict != :beats and @links.has(Link { upper: second, lower: first, is_tie }))
+}
+
 // A possible ranking is a place for each item. The lower place wins, and equal places tie.
 pub spec fn fits(places: [Int], link: Link) -> Bool {
   link.upper < places.size
@@ -181,6 +192,16 @@ pub spec fn fits(places: [Int], link: Link) -> Bool {
 
 pub spec fn fits_all(places: [Int], links: [Link]) -> Bool {
   every link in links { fits(places, link) }
+}
+
+// Whether the items could still end up in these places.
+pub spec fn Knowledge.allows(self, places: [Int]) -> Bool {
+  places.size >= @size() and fits_all(places, @links)
+}
+
+pub spec fn verdict_in(places: [Int], first: Id, second: Id) -> Verdict? {
+  (a, b) = (try places.get(first), try places.get(second))
+  if a < b { :beats } else if a == b { :ties } else { :loses_to }
 }
 
 spec fn is_true_of(rows: [BitSet], places: [Int]) -> Bool {

@@ -1,6 +1,6 @@
 // Compares the package with a model that does no reasoning. The model lists every way in which five
 // items could be ranked, and strikes out those that an accepted answer rules out.
-import askrank { Answer, Bounds, Question, Ranking, Ranks, Verdict }
+import askrank { Answer, Bounds, Question, Ranking, Ranks, Snapshot, Verdict }
 import random
 
 const item_count = 5
@@ -116,6 +116,7 @@ fn Trial.run(edit self, step: Step) {
   expect step is :undo(_) or not settled_before.any(item => @ranking.pending().has(item))
   @check_order()
   @check_items()
+  @check_history()
   expect @ranking.open_questions() == @model.open_questions()
 }
 
@@ -210,6 +211,15 @@ fn Trial.check_items(self) {
     } else {
       expect not @model.present.has(item)
     }
+  }
+}
+
+// It has each accepted answer once, each question that was asked, and no others.
+fn Trial.check_history(self) {
+  Snapshot { answers, asked, .. } = @ranking.snapshot()
+  expect answers.all(answer => @model.was_accepted(answer)) and asked == @model.asked
+  for given in @model.accepted {
+    expect answers.count(answer => answer == given or answer == turned(given)) == 1
   }
 }
 
