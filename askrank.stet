@@ -199,6 +199,14 @@ pub fn Ranking.verdict(self, first: K, second: K) -> Verdict? {
     if result is not none and @allows(places) { result == @verdict_in(places, first, second) }
   }
 
+  // Nothing is missed: if there's no verdict, either item could still beat the other.
+  claim if result is none and @ids.has(first) and @ids.has(second) {
+    @could_be(first, :beats, second) and @could_be(first, :loses_to, second)
+  } by {
+    prove @verdict_in(@board.knowledge.worst_outcome(@ids[second]), first, second) == :beats
+    prove @verdict_in(@board.knowledge.worst_outcome(@ids[first]), first, second) == :loses_to
+  }
+
   @board.knowledge.verdict(try @ids.get(first), try @ids.get(second))
 }
 
@@ -232,7 +240,20 @@ pub fn Ranking.is_complete(self) -> Bool { @board.pending.is_empty() }
 
 // Returns the best and worst rank that an item could take among all those now in the ranking, or
 // none if it isn't one of them. Even a settled item's may differ, while others are pending.
-pub fn Ranking.ranks(self, key: K) -> Ranks? { @board.ranks(try @present_id(key)) }
+pub fn Ranking.ranks(self, key: K) -> Ranks? {
+  claim (result is not none) == @has(key)
+  claim if result is some(ranks) {
+    every places: List<Int> {
+      if @allows(places) { ranks.best <= @rank_in(places, key) <= ranks.worst }
+    }
+  }
+
+  claim if result is some(ranks) {
+    @could_rank(key, ranks.best) and @could_rank(key, ranks.worst)
+  }
+
+  @board.ranks(try @present_id(key))
+}
 
 // Returns none if the item isn't in the ranking.
 pub fn Ranking.bounds(self, key: K) -> Bounds<K>? {
@@ -341,6 +362,23 @@ pub spec fn Ranking.verdict_in(self, places: [Int], first: K, second: K) -> Verd
 
 // Whether an outcome fits every answer that was accepted.
 pub spec fn Ranking.allows(self, places: [Int]) -> Bool { @board.knowledge.allows(places) }
+
+pub spec fn Ranking.could_be(self, first: K, verdict: Verdict, second: K) -> Bool {
+  any places: List<Int> {
+    @allows(places) and @verdict_in(places, first, second) == verdict
+  }
+}
+
+// An item's rank in an outcome, among those that are now in the ranking.
+pub spec fn Ranking.rank_in(self, places: [Int], key: K) -> Int {
+  require @has(key)
+
+  board.rank_in(places, @board.settled + @board.pending, @ids[key])
+}
+
+pub spec fn Ranking.could_rank(self, key: K, rank: Int) -> Bool {
+  @has(key) and any places: List<Int> { @allows(places) and @rank_in(places, key) == rank }
+}
 
 // Only the caller's answers rule an outcome out.
 pub proof fn allows_what_fits<K: Key + Copy + Owned>(ranking: Ranking<K>, places: [Int]) {

@@ -4,7 +4,7 @@
 // when other items settle or leave.
 import bitset { BitSet }
 import splitmix
-import ./knowledge { Id, Knowledge, Link, fits_all, with_link }
+import ./knowledge { Id, Knowledge, Link, with_link }
 
 pub type Board {
   pub readonly knowledge: Knowledge,
@@ -154,12 +154,20 @@ pub data Ranks { best: Int, worst: Int }
 pub fn Board.ranks(self, id: Id) -> Ranks {
   // However the open questions are answered, the item's rank will be in this range.
   claim every places: List<Int> {
-    if @has(id) and places.size >= @knowledge.size() and fits_all(places, @knowledge.links) {
+    if @has(id) and @knowledge.allows(places) {
       result.best <= rank_in(places, @settled + @pending, id) <= result.worst
     }
   } by {
     prove every other in @settled + @pending { other < @knowledge.size() }
     rank_is_bounded(@knowledge, places, @settled + @pending, id)
+  }
+
+  // It could take the rank at either end.
+  claim if @has(id) {
+    @could_rank(id, result.best) and @could_rank(id, result.worst)
+  } by {
+    prove every other in @settled + @pending { other < @knowledge.size() }
+    ends_are_reached(@knowledge, @settled + @pending, id)
   }
 
   items = @settled + @pending
@@ -232,7 +240,13 @@ pub spec fn is_tiered(knowledge: Knowledge, tiers: [List<Id>]) -> Bool {
   }
 }
 
-spec fn rank_in(places: [Int], items: [Id], id: Id) -> Int {
+pub spec fn Board.could_rank(self, id: Id, rank: Int) -> Bool {
+  any places: List<Int> {
+    @knowledge.allows(places) and rank_in(places, @settled + @pending, id) == rank
+  }
+}
+
+pub spec fn rank_in(places: [Int], items: [Id], id: Id) -> Int {
   1 + items.count(other => other < places.size and id < places.size and places[other] < places[id])
 }
 
@@ -250,4 +264,14 @@ proof fn rank_is_bounded(knowledge: Knowledge, places: [Int], items: [Id], id: I
   if items.size > 0 {
     rank_is_bounded(knowledge, places, items[..items.size - 1], id)
   }
+}
+
+proof fn ends_are_reached(knowledge: Knowledge, items: [Id], id: Id) {
+  require id < knowledge.size(), every other in items { other < knowledge.size() }
+  claim rank_in(knowledge.best_outcome(id), items, id)
+    == 1 + items.count(other => knowledge.verdict(other, id) == :beats)
+  claim rank_in(knowledge.worst_outcome(id), items, id)
+    == 1 + items.count(other => not knowledge.is_at_least(id, other))
+
+  if items.size > 0 { ends_are_reached(knowledge, items[..items.size - 1], id) }
 }

@@ -3,6 +3,8 @@
 // It's worked out as each answer arrives, and kept as one bit for each pair of items. So a pair is
 // looked up in constant time, and what's known doesn't depend on which items are still being
 // ranked.
+part proofs/outcomes
+
 import bitset { BitSet }
 
 // How one item compares with another. An item that beats another comes before it.
