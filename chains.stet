@@ -1,23 +1,154 @@
 // Explains how one item is known to beat or tie another.
-import graph { Graph }
-import ./knowledge { Id, Knowledge, Link }
+//
+// It has its own breadth-first search, since `graph`'s makes no claims for a proof to build on.
+part proofs/chains
 
-// Returns the fewest answers that lead from `upper` down to `lower`. Each link's lower item is the
-// next link's upper one, so a tie may be turned around.
+import ./knowledge { Id, Knowledge, Link, outcome_fits }
+
+// The search reached an item by `distance` answers, and the last of them led from `previous`.
+data Visit { distance: Size, previous: Id }
+
+// Returns the fewest answers that lead from `upper` down to `lower`.
 pub fn shortest_chain(knowledge: Knowledge, upper: Id, lower: Id) -> List<Link> {
   require upper != lower, knowledge.is_at_least(upper, lower)
+  claim never panics
+  claim terminates
+  claim is_chain(knowledge, result, upper, lower)
+  claim every other: List<Link> {
+    if is_chain(knowledge, other, upper, lower) { result.size <= other.size }
+  }
 
-  var successors = List.filled(knowledge.size(), List<Int>())
-  for link in knowledge.links {
+  visits = search(knowledge, upper)
+  proof known_is_visited(knowledge, visits, upper, lower)
+  prove every other: List<Link> {
+    if is_chain(knowledge, other, upper, lower) { is_within(visits, lower, other.size) }
+  } by {
+    chain_is_no_shorter(knowledge, visits, other, upper, lower)
+  }
+
+  trace_back(knowledge, visits, upper, lower)
+}
+
+// Lists, for each item, those that an answer says it beats or ties.
+fn list_successors(knowledge: Knowledge) -> List<List<Id>> {
+  claim lists_steps(knowledge, result)
+
+  var successors = List.filled(knowledge.size(), List<Id>())
+  for at, link in knowledge.links {
+    invariant every from in 0..knowledge.size() {
+      every to in successors[from] { is_step(knowledge, from, to) }
+    }
+
+    invariant every done in knowledge.links[..at] {
+      successors[done.upper].has(done.lower)
+        and (not done.is_tie or successors[done.lower].has(done.upper))
+    }
+
     successors[link.upper].push(link.lower)
     if link.is_tie { successors[link.lower].push(link.upper) }
   }
 
-  path = Graph.of_lists(successors).shortest_path(upper, id => id == lower)
-    else panic("all that's known follows from a chain of answers")
+  successors
+}
 
-  List.filled_by(path.size - 1, at => {
-    (from, to) = (Id(path[at]), Id(path[at + 1]))
-    Link { upper: from, lower: to, is_tie: knowledge.is_at_least(to, from) }
-  })
+// Visits every item that answers lead to from `start`, nearest first.
+fn search(knowledge: Knowledge, start: Id) -> List<Visit?> {
+  require start < knowledge.size()
+  claim is_tree(knowledge, result, start)
+  claim every id in 0..result.size { is_explored(knowledge, result, id) }
+
+  successors = list_successors(knowledge)
+  var visits = List<Visit?>.filled(knowledge.size(), none), queue: List<Id> = [start], at = 0
+  visits[start] = Visit { distance: 0, previous: start }
+  while at < queue.size {
+    decreases unvisited(visits) + queue.size - at
+    invariant is_tree(knowledge, visits, start) and is_queue(visits, queue)
+    invariant every id in queue[..at] { is_explored(knowledge, visits, id) }
+    invariant every id in queue { is_within(visits, id, at) }
+    invariant if at < queue.size {
+      every id in queue { is_within(visits, id, distance_of(visits, queue[at]) + 1) }
+    }
+
+    previous = queue[at]
+    Visit { distance, .. } = visits[previous] else panic("an item is visited as it's queued")
+    queue.extend(visit_new(edit visits, successors[previous], Visit {
+      distance: distance + 1,
+      previous,
+    }))
+
+    at += 1
+  }
+
+  visits
+}
+
+// Visits those of the items that weren't reached before, and returns them.
+fn visit_new(edit visits: [Visit?], ids: [Id], visit: Visit) -> List<Id> {
+  proved require every id in ids { id < visits.size }
+  claim every id: Id {
+    result.has(id) == (ids.has(id) and not is_visited(old visits, id))
+  }
+
+  claim every id in 0..visits.size {
+    visits[id] == if result.has(id) { some(visit) } else { (old visits)[id] }
+  }
+
+  claim unvisited(visits) + result.size == unvisited(old visits)
+
+  var found = List<Id>()
+  for at, id in ids {
+    invariant every other: Id {
+      found.has(other) == (ids[..at].has(other) and not is_visited(old visits, other))
+    }
+
+    invariant every other in 0..visits.size {
+      visits[other] == if found.has(other) { some(visit) } else { (old visits)[other] }
+    }
+
+    invariant unvisited(visits) + found.size == unvisited(old visits)
+
+    if visits[id] is none {
+      visits[id] = visit
+      found.push(id)
+    }
+  }
+
+  found
+}
+
+fn trace_back(knowledge: Knowledge, visits: [Visit?], start: Id, end: Id) -> List<Link> {
+  proved require is_tree(knowledge, visits, start) and start != end and is_visited(visits, end)
+  claim is_chain(knowledge, result, start, end) and result.size == distance_of(visits, end)
+
+  var chain = List<Link>(), id = end
+  while id != start {
+    decreases distance_of(visits, id)
+    invariant is_visited(visits, id)
+      and chain.size + distance_of(visits, id) == distance_of(visits, end)
+    invariant every link in chain { knowledge.was_told(link.upper, link.verdict(), link.lower) }
+    invariant every at in 1..chain.size { chain[at].lower == chain[at - 1].upper }
+    invariant if chain.last() is some(last) {
+      last.upper == id and chain[0].lower == end
+    } else {
+      id == end
+    }
+
+    Visit { previous, .. } =
+      visits[id] else panic("all that's known follows from a chain of answers")
+    chain.push(Link { upper: previous, lower: id, is_tie: knowledge.is_at_least(id, previous) })
+    id = previous
+  }
+
+  chain.reverse()
+  chain
+}
+
+// Each link is a recorded answer, and its lower item is the next link's upper one. So a tie may be
+// turned around.
+pub spec fn is_chain(knowledge: Knowledge, chain: [Link], upper: Id, lower: Id) -> Bool {
+  chain.size > 0
+    and chain[0].upper == upper
+    and chain[chain.size - 1].lower == lower
+    and (every at in 1..chain.size { chain[at - 1].lower == chain[at].upper })
+    and every link in chain { knowledge.was_told(link.upper, link.verdict(), link.lower) }
 }
