@@ -2,6 +2,8 @@
 
 pub module
 
+part proofs/keys
+
 import bytes { Bytes }
 import json { Json }
 import ./board { Board }
@@ -177,6 +179,19 @@ pub fn Ranking.answer(edit self, first: K, verdict: Verdict, second: K) fails Re
     @was_answered(a, said, b) == ((old self).was_answered(a, said, b) or (succeeds and is_this))
   }
 
+  // A contradiction is refused with a shortest chain of accepted answers between its two items.
+  claim (fails :contradicts(_)) == (first != second and known is not none and known != verdict)
+  claim if fails :contradicts(chain) {
+    @is_shortest_chain(chain, first, second) or @is_shortest_chain(chain, second, first)
+  }
+
+  // That chain rules the answer out with no help from any other.
+  claim if fails :contradicts(chain) {
+    every places: List<Int> {
+      if @fits(places, chain) { @verdict_in(places, first, second) != verdict }
+    }
+  }
+
   link = Link.of(@id_of(first), verdict, @id_of(second))
   if link.upper == link.lower { fail :compared_with_itself(first) }
   if @board.knowledge.contradicts(link) {
@@ -320,8 +335,30 @@ fn Ranking.present_id(self, key: K) -> Id? {
 fn Ranking.id_of(self, key: K) -> Id fails Refusal<K> { @ids.get(key) else fail :never_added(key) }
 
 fn Ranking.chain_between(self, a: Id, b: Id) -> List<Answer<K>> {
-  (upper, lower) = if @board.knowledge.is_at_least(a, b) { (a, b) } else { (b, a) }
-  chains.shortest_chain(@board.knowledge, upper, lower).map(link => @answer_of(link))
+  proved require a != b and @board.knowledge.is_known(a, b)
+
+  if @board.knowledge.is_at_least(a, b) { @chain_down(a, b) } else { @chain_down(b, a) }
+}
+
+fn Ranking.chain_down(self, upper: Id, lower: Id) -> List<Answer<K>> {
+  proved require upper != lower and @board.knowledge.is_at_least(upper, lower)
+  claim @is_shortest_chain(result, @keys[upper], @keys[lower])
+  claim every places: List<Int> {
+    if @fits(places, result) {
+      knowledge.verdict_in(places, upper, lower) == @board.knowledge.verdict(upper, lower)
+    }
+  } by {
+    chain_forces_verdict(self, places, result, @keys[upper], @keys[lower])
+  }
+
+  links = chains.shortest_chain(@board.knowledge, upper, lower)
+  prove every other: List<Answer<K>> {
+    if @is_chain(other, @keys[upper], @keys[lower]) { links.size <= other.size }
+  } by {
+    chain_has_links(self, other, upper, lower)
+  }
+
+  links.map(link => @answer_of(link))
 }
 
 fn Ranking.answer_of(self, link: Link) -> Answer<K> {
@@ -366,6 +403,30 @@ pub spec fn Ranking.allows(self, places: [Int]) -> Bool { @board.knowledge.allow
 pub spec fn Ranking.could_be(self, first: K, verdict: Verdict, second: K) -> Bool {
   any places: List<Int> {
     @allows(places) and @verdict_in(places, first, second) == verdict
+  }
+}
+
+pub spec fn Ranking.fits(self, places: [Int], answers: [Answer<K>]) -> Bool {
+  every answer in answers {
+    @verdict_in(places, answer.first, answer.second) == answer.verdict
+  }
+}
+
+// Whether these are accepted answers that join up, and lead from `upper` down to `lower`.
+pub spec fn Ranking.is_chain(self, chain: [Answer<K>], upper: K, lower: K) -> Bool {
+  chain.size > 0
+    and chain[0].first == upper
+    and chain[chain.size - 1].second == lower
+    and (every at in 1..chain.size { chain[at - 1].second == chain[at].first })
+    and every answer in chain {
+      answer.verdict != :loses_to and @was_answered(answer.first, answer.verdict, answer.second)
+    }
+}
+
+pub spec fn Ranking.is_shortest_chain(self, chain: [Answer<K>], upper: K, lower: K) -> Bool {
+  opaque
+  @is_chain(chain, upper, lower) and every other: List<Answer<K>> {
+    if @is_chain(other, upper, lower) { chain.size <= other.size }
   }
 }
 

@@ -1,0 +1,53 @@
+// Lemmas that carry facts about numbered items over to the caller's keys.
+part of askrank
+
+proof fn chain_has_links<K: Key + Copy + Owned>(
+  ranking: Ranking<K>,
+  chain: [Answer<K>],
+  upper: Id,
+  lower: Id,
+) {
+  require upper < ranking.keys.size, lower < ranking.keys.size, chain.size <= 1 << 48
+  require ranking.is_chain(chain, ranking.keys[upper], ranking.keys[lower])
+  claim any links: List<Link> {
+    links.size == chain.size and chains.is_chain(ranking.board.knowledge, links, upper, lower)
+  }
+
+  links = chain.map(answer => Link {
+    upper: ranking.ids.get(answer.first) else 0,
+    lower: ranking.ids.get(answer.second) else 0,
+    is_tie: answer.verdict == :ties,
+  })
+
+  prove chains.is_chain(ranking.board.knowledge, links, upper, lower)
+}
+
+// Any outcome that fits a chain gives its two ends the verdict that's known of them.
+proof fn chain_forces_verdict<K: Key + Copy + Owned>(
+  ranking: Ranking<K>,
+  places: [Int],
+  chain: [Answer<K>],
+  upper: K,
+  lower: K,
+) {
+  require ranking.is_chain(chain, upper, lower), ranking.fits(places, chain)
+  decreases chain.size
+  claim ranking.verdict(upper, lower) is some(:beats | :ties)
+  claim ranking.verdict_in(places, upper, lower) == ranking.verdict(upper, lower)
+
+  last = chain[chain.size - 1]
+  prove ranking.verdict(last.first, lower) == last.verdict
+  prove ranking.verdict_in(places, last.first, lower) == last.verdict
+  if chain.size > 1 {
+    rest = chain[..chain.size - 1]
+    prove ranking.is_chain(rest, upper, last.first)
+    prove ranking.fits(places, rest)
+    chain_forces_verdict(ranking, places, rest, upper, last.first)
+    knowledge.verdicts_join(
+      ranking.board.knowledge,
+      ranking.ids[upper],
+      ranking.ids[last.first],
+      ranking.ids[lower],
+    )
+  }
+}
