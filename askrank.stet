@@ -86,12 +86,16 @@ pub type Ranking<K: Key + Copy + Owned> {
   claim @questions.is_current(@board.knowledge)
   // An answer that's accepted holds for good.
   claim every pub method { @keeps_verdicts(old self) }
+  // Items only come and go when the caller says so, and one that has settled stays settled.
+  claim every pub method except [add, remove, put_back] { @has_same_items(old self) }
+  claim every pub method { @keeps_settled(old self) }
   // Only `answer` records an answer, and none is forgotten.
   claim every pub method except [answer] { @has_same_answers(old self) }
   // Only `ask` asks a question, and none is forgotten.
   claim every pub method except [ask] { @has_same_questions(old self) }
 
 pub fn Ranking.new() -> Ranking<K> {
+  claim every key: K { not result.has(key) }
   claim every a: K, b: K { not result.was_asked(a, b) }
   claim every a: K, said: Verdict, b: K { not result.was_answered(a, said, b) }
 
@@ -103,6 +107,7 @@ pub fn Ranking.new() -> Ranking<K> {
 pub fn Ranking.add(edit self, take key: K) fails Refusal<K> {
   claim fails == old @ids.has(key)
   claim if succeeds { @has(key) } else { identical(self, old self) }
+  claim every other: K { other == key or @has(other) == (old self).has(other) }
 
   id = @register(key)
   @board.enter(id)
@@ -111,6 +116,9 @@ pub fn Ranking.add(edit self, take key: K) fails Refusal<K> {
 // Takes an item out, and returns whether it was in. Its questions are no longer open, but answers
 // about it still count, including late ones.
 pub fn Ranking.remove(edit self, key: K) -> ignorable Bool {
+  claim result == (old self).has(key)
+  claim every other: K { @has(other) == (other != key and (old self).has(other)) }
+
   id = @present_id(key) else return false
   @board.remove(id)
   true
@@ -119,6 +127,11 @@ pub fn Ranking.remove(edit self, key: K) -> ignorable Bool {
 // Returns a removed item to the ranking with all that's known of it, or returns false if the key
 // isn't one that's been removed. Its unanswered questions are open again.
 pub fn Ranking.put_back(edit self, key: K) -> Bool {
+  claim result == (old @ids.has(key) and not (old self).has(key))
+  claim every other: K {
+    @has(other) == ((old self).has(other) or (result and other == key))
+  }
+
   id = @ids.get(key) else return false
   if @board.has(id) { return false }
   @board.enter(id)
@@ -126,7 +139,11 @@ pub fn Ranking.put_back(edit self, key: K) -> Bool {
 }
 
 // Whether an item is in the ranking, either settled or pending.
-pub fn Ranking.has(self, key: K) -> Bool { @present_id(key) is not none }
+pub fn Ranking.has(self, key: K) -> Bool {
+  claim Int(result) == Int(@is_settled(key)) + Int(@is_pending(key))
+
+  @present_id(key) is not none
+}
 
 // Returns up to `limit` questions that have never been asked, and whose answers aren't known. A
 // pending item gets one question at a time, so call this again after answers come in.
@@ -148,11 +165,7 @@ pub fn Ranking.ask(edit self, limit: Size = no_limit, crowding: Size = 4) -> Lis
       == ((old self).was_asked(first, second) or result.has(Question { first, second }))
   }
 
-  claim every j, later in result {
-    every earlier in result[..j] {
-      earlier != later and earlier != Question { first: later.second, second: later.first }
-    }
-  }
+  claim are_distinct(result)
 
   @questions.ask(@board, limit, crowding).map(pair => @question_of(pair))
 }
@@ -160,6 +173,12 @@ pub fn Ranking.ask(edit self, limit: Size = no_limit, crowding: Size = 4) -> Lis
 // Returns the questions that have been asked and still need an answer, oldest first. If a question
 // is lost or its judge gives up, find it here, since `ask` won't return it again.
 pub fn Ranking.open_questions(self) -> List<Question<K>> {
+  claim every first: K, second: K {
+    result.has(Question { first, second }) == @is_open(first, second)
+  }
+
+  claim are_distinct(result)
+
   @questions.open(@board).map(pair => @question_of(pair))
 }
 
@@ -239,19 +258,27 @@ pub fn Ranking.order(self) -> List<List<K>> {
     }
   }
 
-  // It has just the items that are in the ranking and aren't pending.
-  claim every id, key in @keys {
-    (@has(key) and not @board.pending.has(id)) == any tier in result { tier.has(key) }
+  claim every key: K {
+    @is_settled(key) == any tier in result { tier.has(key) }
   }
 
   @board.tiers().map(tier => @keys_of(tier.sorted()))
 }
 
 // Returns the items that haven't settled, in the order that they were added.
-pub fn Ranking.pending(self) -> List<K> { @keys_of(@board.pending.sorted()) }
+pub fn Ranking.pending(self) -> List<K> {
+  claim every key: K { result.has(key) == @is_pending(key) }
+
+  @keys_of(@board.pending.sorted())
+}
 
 // Whether every item has settled.
-pub fn Ranking.is_complete(self) -> Bool { @board.pending.is_empty() }
+pub fn Ranking.is_complete(self) -> Bool {
+  claim result == every key: K { not @is_pending(key) }
+
+  prove every id in @board.pending { @is_pending(@keys[id]) }
+  @board.pending.is_empty()
+}
 
 // Returns the best and worst rank that an item could take among all those now in the ranking, or
 // none if it isn't one of them. Even a settled item's may differ, while others are pending.
@@ -272,6 +299,11 @@ pub fn Ranking.ranks(self, key: K) -> Ranks? {
 
 // Returns none if the item isn't in the ranking.
 pub fn Ranking.bounds(self, key: K) -> Bounds<K>? {
+  claim (result is not none) == @has(key)
+  claim if result is some(bounds) {
+    @is_nearest(bounds.after, :beats, key) and @is_nearest(bounds.before, :loses_to, key)
+  }
+
   window = @board.window(try @present_id(key))
   Bounds {
     after: @board.settled.get(window.from - 1).map(id => @keys[id]),
@@ -369,11 +401,45 @@ fn Ranking.question_of(self, pair: Pair) -> Question<K> {
   Question { first: @keys[pair.item], second: @keys[pair.pivot] }
 }
 
+// The claims above are written in terms of these definitions.
+
+pub spec fn Ranking.is_settled(self, key: K) -> Bool {
+  @ids.get(key) is some(id) and @board.settled.has(id)
+}
+
+pub spec fn Ranking.is_pending(self, key: K) -> Bool {
+  @ids.get(key) is some(id) and @board.pending.has(id)
+}
+
+// Whether a bound is the nearest of the settled items that have this verdict against `key`, or is
+// none because none has.
+pub spec fn Ranking.is_nearest(self, bound: K?, verdict: Verdict, key: K) -> Bool {
+  (if bound is some(item) { @is_settled(item) and @verdict(item, key) == verdict } else { true })
+    and every other: K {
+      if @is_settled(other) and @verdict(other, key) == verdict {
+        bound is some(item) and (@verdict(other, item) == verdict or @verdict(other, item) == :ties)
+      }
+    }
+}
+
 // Whether `ask` has returned this question, this way round.
 pub spec fn Ranking.was_asked(self, first: K, second: K) -> Bool {
   @ids.get(first) is some(item)
     and @ids.get(second) is some(pivot)
     and @questions.asked.has(Pair { item, pivot })
+}
+
+pub spec fn Ranking.is_open(self, first: K, second: K) -> Bool {
+  @was_asked(first, second) and @has(first) and @has(second) and @verdict(first, second) is none
+}
+
+// No question is there twice, either way round.
+pub spec fn are_distinct<K: Key + Copy + Owned>(list: [Question<K>]) -> Bool {
+  every j, later in list {
+    every earlier in list[..j] {
+      earlier != later and earlier != Question { first: later.second, second: later.first }
+    }
+  }
 }
 
 // Whether `answer` has accepted this, either way round.
@@ -456,6 +522,18 @@ pub proof fn allows_what_fits<K: Key + Copy + Owned>(ranking: Ranking<K>, places
 pub spec fn Ranking.keeps_verdicts(self, earlier: Ranking<K>) -> Bool {
   every a: K, b: K {
     if earlier.verdict(a, b) is some(known) { @verdict(a, b) == known }
+  }
+}
+
+pub spec fn Ranking.keeps_settled(self, earlier: Ranking<K>) -> Bool {
+  every key: K {
+    if earlier.is_settled(key) { not @is_pending(key) }
+  }
+}
+
+pub spec fn Ranking.has_same_items(self, other: Ranking<K>) -> Bool {
+  every key: K {
+    @has(key) == other.has(key) and @ids.has(key) == other.ids.has(key)
   }
 }
 

@@ -22,6 +22,9 @@ pub type Board {
   }
   // An item is only pending while there's something to ask about it.
   claim every id in @pending { not can_settle(@knowledge, @settled, id) }
+  claim every method {
+    every other in old @settled { not @pending.has(other) }
+  }
 
 pub fn Board.new() -> Board {
   Board { knowledge: Knowledge.new(), settled: [], pending: [], present: BitSet.new() }
@@ -100,7 +103,7 @@ fn settle_all(
     settled.count_of(id) + result.count_of(id) == (old settled).count_of(id) + pending.count_of(id)
   }
 
-  claim every id in result { not can_settle(knowledge, settled, id) }
+  claim every id in result { pending.has(id) and not can_settle(knowledge, settled, id) }
 
   var left = List<Id>()
   for id in pending {

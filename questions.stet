@@ -37,6 +37,16 @@ pub fn Questions.of(pairs: [Pair], knowledge: Knowledge) -> Questions {
 
 // The unanswered pairs whose items are both on the board.
 pub fn Questions.open(self, board: Board) -> List<Pair> {
+  proved require @is_current(board.knowledge)
+  claim every pair: Pair {
+    result.has(pair) == (@asked.has(pair) and is_needed(board, pair))
+  }
+
+  claim are_distinct(result) by {
+    filter_keeps_distinct(@asked, pair => not board.knowledge.is_known(pair.item, pair.pivot))
+    filter_keeps_distinct(@unanswered, pair => board.has(pair.item) and board.has(pair.pivot))
+  }
+
   @unanswered.filter(pair => board.has(pair.item) and board.has(pair.pivot))
 }
 
@@ -127,4 +137,9 @@ pub proof fn closed_stay_closed(pairs: [Pair], before: Knowledge, after: Knowled
       .filter(pair => not after.is_known(pair.item, pair.pivot))
 
   if pairs.size > 0 { closed_stay_closed(pairs[..pairs.size - 1], before, after) }
+}
+
+proof fn filter_keeps_distinct(pairs: [Pair], keeps: fn(Pair) -> Bool) {
+  require are_distinct(pairs)
+  claim are_distinct(pairs.filter(keeps))
 }
