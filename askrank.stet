@@ -167,6 +167,20 @@ pub fn Ranking.ask(edit self, limit: Size = no_limit, crowding: Size = 4) -> Lis
 
   claim are_distinct(result)
 
+  // It never leaves an item pending with no answer to wait for.
+  claim if limit > 0 and not @is_complete() { @open_questions().size > 0 }
+
+  // Only `limit` and `crowding` hold a pending item back. One question serves all that tie.
+  claim if result.size < limit and @open_questions().size <= crowding {
+    every key: K {
+      if @is_pending(key) {
+        any open in @open_questions() {
+          @verdict(key, open.first) == :ties or @verdict(key, open.second) == :ties
+        }
+      }
+    }
+  }
+
   @questions.ask(@board, limit, crowding).map(pair => @question_of(pair))
 }
 
@@ -190,6 +204,10 @@ pub fn Ranking.answer(edit self, first: K, verdict: Verdict, second: K) fails Re
 
   claim succeeds == (are_added and first != second and (known is none or known == verdict))
   claim if succeeds { @verdict(first, second) == verdict } else { identical(self, old self) }
+
+  claim if succeeds and known is none { @room_to_learn() < (old self).room_to_learn() } by {
+    knowledge.learning_takes_room(old @board.knowledge, @board.knowledge, @ids[first], @ids[second])
+  }
 
   // It records this answer, which can be read either way round, and no other.
   claim every a: K, said: Verdict, b: K {
@@ -518,6 +536,9 @@ pub proof fn allows_what_fits<K: Key + Copy + Owned>(ranking: Ranking<K>, places
     ranking.was_answered(ranking.keys[link.upper], link.verdict(), ranking.keys[link.lower])
   }
 }
+
+// It falls with each answer that wasn't known, so there can only be so many of those.
+pub spec fn Ranking.room_to_learn(self) -> Int { @board.knowledge.room_to_learn() }
 
 pub spec fn Ranking.keeps_verdicts(self, earlier: Ranking<K>) -> Bool {
   every a: K, b: K {

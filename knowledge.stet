@@ -3,7 +3,7 @@
 // It's worked out as each answer arrives, and kept as one bit for each pair of items. So a pair is
 // looked up in constant time, and what's known doesn't depend on which items are still being
 // ranked.
-part proofs/outcomes
+part proofs/outcomes, proofs/progress
 
 import bitset { BitSet }
 

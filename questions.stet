@@ -56,16 +56,36 @@ pub fn Questions.ask(edit self, board: Board, limit: Size, crowding: Size) -> Li
   claim @is_current(board.knowledge)
   claim @asked == old @asked + result and result.size <= limit
   claim every pair in result { is_needed(board, pair) }
+  claim if result.size < limit and @open(board).size <= crowding {
+    every item in board.pending {
+      any pair in @open(board) { is_about(board.knowledge, pair, item) }
+    }
+  }
 
   var open = @open(board), waiting = BitSet.new(), crowds = Map<Id, Int>()
-  for pair in open {
+  for at, pair in open {
+    invariant every _, crowd in crowds { crowd <= at }
+    invariant every id: Id {
+      if waiting.has(id) {
+        any other in open { id == other.item or id == other.pivot }
+      }
+    }
+
     waiting.add(pair.item)
     waiting.add(pair.pivot)
     crowds.increment(pair.pivot)
   }
 
   var chosen = List<Pair>()
-  for item in board.pending {
+  for at, item in board.pending {
+    invariant open == @open(board) + chosen
+    invariant every _, crowd in crowds { crowd <= open.size }
+    invariant if open.size <= crowding {
+      every done in board.pending[..at] {
+        any pair in open { is_about(board.knowledge, pair, done) }
+      }
+    }
+
     invariant chosen.size <= limit and are_distinct(chosen)
     invariant every pair in chosen { is_needed(board, pair) and open.has(pair) }
     invariant every pair in @unanswered {
@@ -91,6 +111,7 @@ pub fn Questions.ask(edit self, board: Board, limit: Size, crowding: Size) -> Li
     chosen.push(pair)
   }
 
+  proof filter_all(chosen, pair => board.has(pair.item) and board.has(pair.pivot))
   @asked.extend(chosen)
   @unanswered.extend(chosen)
   chosen
@@ -116,6 +137,11 @@ pub spec fn is_needed(board: Board, pair: Pair) -> Bool {
   board.has(pair.item)
     and board.has(pair.pivot)
     and not board.knowledge.is_known(pair.item, pair.pivot)
+}
+
+// Whether a pair has this item, or one that ties with it.
+pub spec fn is_about(knowledge: Knowledge, pair: Pair, id: Id) -> Bool {
+  knowledge.ties(id, pair.item) or knowledge.ties(id, pair.pivot)
 }
 
 pub spec fn is_same_pair(a: Pair, b: Pair) -> Bool {

@@ -71,7 +71,7 @@ type Step =
   | add(Item)
   | remove(Item)
   | put_back(Item)
-  | ask(Item)
+  | ask(Item, Item)  // Its limit and its crowding.
   | restart
   | undo(u8)  // Strikes an answer from a snapshot, and restores that.
   | volunteer(Item, Verdict, Item)
@@ -98,7 +98,7 @@ fn Trial.run(edit self, step: Step) {
       expect @ranking.put_back(item) == is_out
       if is_out { @model.present.push(item) }
     }
-    :ask(limit) => @ask(limit)
+    :ask(limit, crowding) => @ask(limit, crowding)
     :restart => {
       snapshot = @ranking.snapshot()
       @ranking = Ranking.restore(snapshot)
@@ -129,8 +129,8 @@ fn Trial.undo(edit self, pick: u8) {
   @model.worlds = worlds_that_fit(all_worlds, @model.accepted)
 }
 
-fn Trial.ask(edit self, limit: Size) {
-  questions = @ranking.ask(limit)
+fn Trial.ask(edit self, limit: Size, crowding: Size) {
+  questions = @ranking.ask(limit, crowding)
   expect questions.size <= limit
   for question in questions {
     Question { first, second } = question
@@ -138,6 +138,16 @@ fn Trial.ask(edit self, limit: Size) {
     expect @model.follows(first, second) is none
     expect not @model.asked.has(question)
     expect not @model.asked.has(Question { first: second, second: first })
+
+    // A pending item has one question out at a time, and items that tie don't get the same one.
+    expect @ranking.pending().has(first)
+    for open in @model.open_questions() {
+      expect first != open.first and first != open.second
+      for (a, b) in [(open.first, open.second), (open.second, open.first)] {
+        expect @model.follows(first, a) != :ties or @model.follows(second, b) != :ties
+      }
+    }
+
     @model.asked.push(question)
   }
 
@@ -230,7 +240,7 @@ fn is_from(bound: Int?, tier: [Int]) -> Bool {
 // Gives each open question an answer that fits, until there are none.
 fn Trial.finish(edit self) {
   for _ in 0..item_count * item_count {
-    @run(:ask(1))
+    @run(:ask(1, 0))
     Question { first, second } = @ranking.open_questions().first() else break
     world = @model.worlds[@model.worlds.size / 2]
     @run(:volunteer(Item(first), verdict_in(world, first, second), Item(second)))
@@ -257,7 +267,7 @@ test "long sessions give the model's results" {
         0..=2 => :add(item)
         3 => :remove(item)
         4..=5 => :put_back(item)
-        6..=8 => :ask(item)
+        6..=8 => :ask(item, other)
         9 => :volunteer(item, verdict, other)
         10 => :restart
         11 => :undo(u8(item))
