@@ -56,6 +56,7 @@ pub fn Board.enter(edit self, id: Id) {
 pub fn Board.enter_at(edit self, id: Id, turn: Size) {
   require id < @knowledge.size(), not @has(id), turn <= @pending.size
   claim every other: Id { @has(other) == (other == id or (old self).has(other)) }
+  claim if can_settle(@knowledge, old @settled, id) { @pending == old @pending }
   claim identical(@knowledge, old @knowledge)
 
   @present.add(id)
@@ -277,4 +278,28 @@ proof fn ends_are_reached(knowledge: Knowledge, items: [Id], id: Id) {
     == 1 + items.count(other => not knowledge.is_at_least(id, other))
 
   if items.size > 0 { ends_are_reached(knowledge, items[..items.size - 1], id) }
+}
+
+// What the board's claims about counts mean for its lists.
+pub proof fn lists_each_once(board: Board) {
+  claim board.settled.all_distinct(id => id) and board.pending.all_distinct(id => id)
+  claim every id in board.settled { board.has(id) and id < board.knowledge.size() }
+  claim every id in board.pending { board.has(id) and id < board.knowledge.size() }
+
+  counted_once_is_distinct(board.settled)
+  counted_once_is_distinct(board.pending)
+  prove every id in board.settled { board.settled.count_of(id) > 0 }
+  prove every id in board.pending { board.pending.count_of(id) > 0 }
+}
+
+proof fn counted_once_is_distinct(ids: [Id]) {
+  require every id: Id { ids.count_of(id) <= 1 }
+  claim ids.all_distinct(id => id)
+
+  if ids.last() is some(last) {
+    rest = ids[..ids.size - 1]
+    prove every id: Id { ids.count_of(id) == rest.count_of(id) + Int(id == last) }
+    counted_once_is_distinct(rest)
+    prove rest.count_of(last) == 0
+  }
 }

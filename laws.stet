@@ -1,7 +1,6 @@
 // Rules about several calls together. Nothing runs these functions: they're here for their claims.
 //
-// If this file were named proved.stet, `stet prove` would skip code that these functions don't
-// call.
+// If this file were named proved.stet, `stet prove` would skip code that they don't call.
 import ./askrank { Ranking, Verdict }
 
 // Which open question a judge picks up, and what they say.
@@ -25,4 +24,28 @@ pub fn finish(edit ranking: Ranking<Int>, limit: Size, crowding: Size, take repl
     question = open[reply.pick % open.size]
     ranking.answer(question.first, reply.verdict, question.second)
   }
+}
+
+// A ranking can always be restored from its snapshot, and nothing is lost or made up on the way.
+pub fn restart(ranking: Ranking<Int>) -> Ranking<Int> {
+  claim succeeds and result.has_same_items(ranking)
+  claim succeeds and result.has_same_answers(ranking) and result.has_same_questions(ranking)
+  claim succeeds and result.keeps_verdicts(ranking) and ranking.keeps_verdicts(result)
+  claim succeeds and every key: Int { result.is_settled(key) == ranking.is_settled(key) }
+
+  restored = Ranking.restore(ranking.snapshot())
+  proof askrank.answers_decide_verdicts(ranking, restored)
+  proof askrank.answers_decide_verdicts(restored, ranking)
+  proof askrank.pending_until_known(ranking)
+  proof askrank.pending_until_known(restored)
+  prove restored.are_all_known(ranking.snapshot().settled)
+  prove every key: Int {
+    if ranking.is_settled(key) { restored.is_settled(key) }
+  }
+
+  prove every key: Int {
+    if restored.is_settled(key) { restored.has(key) and ranking.has(key) }
+  }
+
+  restored
 }

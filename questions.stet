@@ -23,9 +23,17 @@ pub type Questions {
 pub fn Questions.of(pairs: [Pair], knowledge: Knowledge) -> Questions {
   claim result.is_current(knowledge)
   claim every pair in result.asked { pairs.has(pair) }
+  claim every pair in pairs {
+    any other in result.asked { is_same_pair(pair, other) }
+  }
 
   var asked = List<Pair>(), seen = Set<(Id, Id)>()
-  for pair in pairs {
+  for at, pair in pairs {
+    invariant every done in pairs[..at] { seen.has(done.unordered()) }
+    invariant every ids in seen {
+      any other in asked { other.unordered() == ids }
+    }
+
     invariant every other in asked { seen.has(other.unordered()) }
 
     if seen.add(pair.unordered()) { asked.push(pair) }

@@ -51,3 +51,43 @@ proof fn chain_forces_verdict<K: Key + Copy + Owned>(
     )
   }
 }
+
+pub proof fn answers_decide_verdicts<K: Key + Copy + Owned>(one: Ranking<K>, other: Ranking<K>) {
+  require one.keys == other.keys, one.has_same_answers(other)
+  claim one.keeps_verdicts(other)
+
+  prove every key: K { one.ids.get(key) == other.ids.get(key) }
+  prove every places: List<Int> {
+    if one.allows(places) { other.allows(places) }
+  } by {
+    allows_what_fits(one, places)
+    allows_what_fits(other, places)
+  }
+
+  prove every a: K, b: K {
+    if other.verdict(a, b) is some(known) { one.verdict(a, b) == known }
+  } by {
+    prove other.allows(one.board.knowledge.worst_outcome(one.ids[a]))
+    prove other.allows(one.board.knowledge.worst_outcome(one.ids[b]))
+  }
+}
+
+// An item is pending just until it's known against every settled item.
+pub proof fn pending_until_known<K: Key + Copy + Owned>(ranking: Ranking<K>) {
+  claim every key: K, other: K {
+    if ranking.is_settled(key) and ranking.is_settled(other) {
+      ranking.verdict(key, other) is not none
+    }
+  }
+
+  claim every key: K {
+    if ranking.is_pending(key) {
+      any other: K {
+        ranking.is_settled(other) and ranking.verdict(key, other) is none
+      }
+    }
+  }
+
+  board.lists_each_once(ranking.board)
+  prove every id in ranking.board.settled { ranking.is_settled(ranking.keys[id]) }
+}
