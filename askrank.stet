@@ -2,7 +2,7 @@
 
 pub module
 
-part proofs/keys
+part snapshots, terms, proofs/keys
 
 import bytes { Bytes }
 import json { Json }
@@ -330,125 +330,6 @@ pub fn Ranking.bounds(self, key: K) -> Bounds<K>? {
   }
 }
 
-pub fn Ranking.snapshot(self) -> Snapshot<K> {
-  claim @matches(result)
-  claim every key: K { result.settled.has(key) == @is_settled(key) }
-  claim every a: K, b: K {
-    result.questions().has(Question { first: a, second: b }) == @was_asked(a, b)
-  }
-
-  claim result.makes_sense() by {
-    board.lists_each_once(@board)
-    none_last = @keys.map(_ => false)
-    knowledge.outcome_fits(@board.knowledge, none_last)
-    prove result.allows(@board.knowledge.outcome_with(none_last))
-  }
-
-  Snapshot {
-    items: @keys,
-    settled: @keys_of(@board.settled),
-    pending: @keys_of(@board.pending),
-    answers: @board.knowledge.links.map(link => @answer_of(link)),
-    unanswered: @questions.unanswered.map(pair => @question_of(pair)),
-    asked: @questions.asked.map(pair => @question_of(pair)),
-  }
-}
-
-// Carries on from a snapshot. Its answers are checked again, and an item only settles if they bear
-// that out, so a snapshot that has been edited can't give a wrong order. If an answer has been
-// struck from it, the questions which that answer had closed are open again.
-pub fn Ranking.restore(snapshot: Snapshot<K>) -> Ranking<K> fails Refusal<K> {
-  claim if snapshot.makes_sense() { succeeds }
-  claim if succeeds { result.matches(snapshot) }
-  claim if succeeds and result.are_all_known(snapshot.settled) {
-    every key in snapshot.settled { result.is_settled(key) }
-  }
-
-  var ranking = Ranking.of_removed(snapshot.items)
-  ranking.answer_all(snapshot.answers)
-  ranking.enter_all(snapshot.settled)
-  ranking.enter_all(snapshot.pending)
-  ranking.set_asked(snapshot.asked + snapshot.unanswered)
-  ranking
-}
-
-// A ranking that knows these keys, and has none of them in it yet.
-fn Ranking.of_removed(keys: [K]) -> Ranking<K> fails Refusal<K> {
-  claim if keys.all_distinct(key => key) { succeeds }
-  claim if succeeds { result.keys == keys and result.is_blank() }
-
-  var ranking = Ranking<K>.new()
-  for at, key in keys {
-    invariant ranking.keys == keys[..at] and ranking.is_blank()
-
-    _ = ranking.register(key)
-  }
-
-  ranking
-}
-
-fn Ranking.answer_all(edit self, answers: [Answer<K>]) fails Refusal<K> {
-  claim @keys == old @keys and identical(@ids, old @ids) and @has_same_items(old self)
-  claim if succeeds { @has_gained(answers, old self) }
-  claim every places: List<Int> {
-    if (old self).allows(places) and (old self).fits(places, answers) {
-      succeeds or any answer in answers { answer.first == answer.second }
-    }
-  }
-
-  for at, answer in answers {
-    invariant @keys == old @keys and identical(@ids, old @ids) and @has_same_items(old self)
-    invariant @has_gained(answers[..at], old self)
-    invariant every places: List<Int> {
-      if (old self).allows(places) and (old self).fits(places, answers) { @allows(places) }
-    }
-
-    @answer(answer.first, answer.verdict, answer.second)
-  }
-}
-
-// Those that don't settle get their turns in this order.
-fn Ranking.enter_all(edit self, keys: [K]) fails Refusal<K> {
-  claim @only_moved_items(old self) and @keeps_settled(old self)
-  claim if succeeds {
-    every key: K { @has(key) == ((old self).has(key) or keys.has(key)) }
-  }
-
-  claim if (old self).is_empty() and (old self).are_all_known(keys) { @is_complete() }
-  claim if keys.all_distinct(key => key) {
-    succeeds or any key in keys { not @ids.has(key) or (old self).has(key) }
-  }
-
-  for at, key in keys {
-    invariant @only_moved_items(old self) and @keeps_settled(old self)
-    invariant every other: K {
-      @has(other) == ((old self).has(other) or keys[..at].has(other))
-    }
-
-    invariant if (old self).is_empty() and (old self).are_all_known(keys) { @is_complete() }
-
-    id = @id_of(key)
-    if @board.has(id) { fail :already_added(key) }
-    proof board.lists_each_once(@board)
-    prove every other in @board.settled {
-      @has(@keys[other]) and @verdict(key, @keys[other]) == @board.knowledge.verdict(id, other)
-    }
-
-    @board.enter_at(id, @board.pending.size)
-  }
-}
-
-fn Ranking.set_asked(edit self, asked: [Question<K>]) fails Refusal<K> {
-  claim @keys == old @keys and identical(@ids, old @ids) and identical(@board, old @board)
-  claim succeeds
-    == every question in asked { @ids.has(question.first) and @ids.has(question.second) }
-  claim if succeeds { @has_asked_just(asked) }
-
-  pairs =
-    asked.map(question => Pair { item: @id_of(question.first), pivot: @id_of(question.second) })
-  @questions = Questions.of(pairs, @board.knowledge)
-}
-
 fn Ranking.register(edit self, take key: K) -> Id fails Refusal<K> {
   claim @has_same_answers(old self)
 
@@ -507,236 +388,4 @@ fn Ranking.answer_of(self, link: Link) -> Answer<K> {
 
 fn Ranking.question_of(self, pair: Pair) -> Question<K> {
   Question { first: @keys[pair.item], second: @keys[pair.pivot] }
-}
-
-// The claims above are written in terms of these definitions.
-
-pub spec fn Ranking.is_settled(self, key: K) -> Bool {
-  @ids.get(key) is some(id) and @board.settled.has(id)
-}
-
-pub spec fn Ranking.is_pending(self, key: K) -> Bool {
-  @ids.get(key) is some(id) and @board.pending.has(id)
-}
-
-// Whether a bound is the nearest of the settled items that have this verdict against `key`, or is
-// none because none has.
-pub spec fn Ranking.is_nearest(self, bound: K?, verdict: Verdict, key: K) -> Bool {
-  (if bound is some(item) { @is_settled(item) and @verdict(item, key) == verdict } else { true })
-    and every other: K {
-      if @is_settled(other) and @verdict(other, key) == verdict {
-        bound is some(item) and (@verdict(other, item) == verdict or @verdict(other, item) == :ties)
-      }
-    }
-}
-
-// Whether `ask` has returned this question, this way round.
-pub spec fn Ranking.was_asked(self, first: K, second: K) -> Bool {
-  @ids.get(first) is some(item)
-    and @ids.get(second) is some(pivot)
-    and @questions.asked.has(Pair { item, pivot })
-}
-
-pub spec fn Ranking.is_open(self, first: K, second: K) -> Bool {
-  @was_asked(first, second) and @has(first) and @has(second) and @verdict(first, second) is none
-}
-
-// No question is there twice, either way round.
-pub spec fn are_distinct<K: Key + Copy + Owned>(list: [Question<K>]) -> Bool {
-  every j, later in list {
-    every earlier in list[..j] {
-      earlier != later and earlier != Question { first: later.second, second: later.first }
-    }
-  }
-}
-
-// Whether `answer` has accepted this, either way round.
-pub spec fn Ranking.was_answered(self, first: K, verdict: Verdict, second: K) -> Bool {
-  @ids.get(first) is some(a)
-    and @ids.get(second) is some(b)
-    and @board.knowledge.was_told(a, verdict, b)
-}
-
-pub spec fn opposite(verdict: Verdict) -> Verdict {
-  match verdict {
-    :beats => :loses_to
-    :ties => :ties
-    :loses_to => :beats
-  }
-}
-
-// A possible outcome is a place for each item, in the order that they were added. The lower place
-// wins, and equal places tie.
-pub spec fn Ranking.verdict_in(self, places: [Int], first: K, second: K) -> Verdict? {
-  knowledge.verdict_in(places, try @ids.get(first), try @ids.get(second))
-}
-
-// Whether an outcome fits every answer that was accepted.
-pub spec fn Ranking.allows(self, places: [Int]) -> Bool { @board.knowledge.allows(places) }
-
-pub spec fn Ranking.could_be(self, first: K, verdict: Verdict, second: K) -> Bool {
-  any places: List<Int> {
-    @allows(places) and @verdict_in(places, first, second) == verdict
-  }
-}
-
-pub spec fn Ranking.fits(self, places: [Int], answers: [Answer<K>]) -> Bool {
-  every answer in answers {
-    @verdict_in(places, answer.first, answer.second) == answer.verdict
-  }
-}
-
-// Whether these are accepted answers that join up, and lead from `upper` down to `lower`.
-pub spec fn Ranking.is_chain(self, chain: [Answer<K>], upper: K, lower: K) -> Bool {
-  chain.size > 0
-    and chain[0].first == upper
-    and chain[chain.size - 1].second == lower
-    and (every at in 1..chain.size { chain[at - 1].second == chain[at].first })
-    and every answer in chain {
-      answer.verdict != :loses_to and @was_answered(answer.first, answer.verdict, answer.second)
-    }
-}
-
-pub spec fn Ranking.is_shortest_chain(self, chain: [Answer<K>], upper: K, lower: K) -> Bool {
-  opaque
-  @is_chain(chain, upper, lower) and every other: List<Answer<K>> {
-    if @is_chain(other, upper, lower) { chain.size <= other.size }
-  }
-}
-
-// An item's rank in an outcome, among those that are now in the ranking.
-pub spec fn Ranking.rank_in(self, places: [Int], key: K) -> Int {
-  require @has(key)
-
-  board.rank_in(places, @board.settled + @board.pending, @ids[key])
-}
-
-pub spec fn Ranking.could_rank(self, key: K, rank: Int) -> Bool {
-  @has(key) and any places: List<Int> { @allows(places) and @rank_in(places, key) == rank }
-}
-
-// Only the caller's answers rule an outcome out.
-pub proof fn allows_what_fits<K: Key + Copy + Owned>(ranking: Ranking<K>, places: [Int]) {
-  require places.size >= ranking.keys.size
-  claim ranking.allows(places) == every a: K, said: Verdict, b: K {
-    if ranking.was_answered(a, said, b) { ranking.verdict_in(places, a, b) == said }
-  }
-
-  prove every link in ranking.board.knowledge.links {
-    ranking.was_answered(ranking.keys[link.upper], link.verdict(), ranking.keys[link.lower])
-  }
-}
-
-// It falls with each answer that wasn't known, so there can only be so many of those.
-pub spec fn Ranking.room_to_learn(self) -> Int { @board.knowledge.room_to_learn() }
-
-pub spec fn Ranking.keeps_verdicts(self, earlier: Ranking<K>) -> Bool {
-  every a: K, b: K {
-    if earlier.verdict(a, b) is some(known) { @verdict(a, b) == known }
-  }
-}
-
-pub spec fn Ranking.keeps_settled(self, earlier: Ranking<K>) -> Bool {
-  every key: K {
-    if earlier.is_settled(key) { not @is_pending(key) }
-  }
-}
-
-pub spec fn Ranking.has_same_items(self, other: Ranking<K>) -> Bool {
-  every key: K {
-    @has(key) == other.has(key) and @ids.has(key) == other.ids.has(key)
-  }
-}
-
-pub spec fn Ranking.has_same_questions(self, other: Ranking<K>) -> Bool {
-  every a: K, b: K { @was_asked(a, b) == other.was_asked(a, b) }
-}
-
-pub spec fn Ranking.has_same_answers(self, other: Ranking<K>) -> Bool {
-  every a: K, said: Verdict, b: K { @was_answered(a, said, b) == other.was_answered(a, said, b) }
-}
-
-spec fn Ranking.is_empty(self) -> Bool {
-  every key: K { not @has(key) }
-}
-
-spec fn Ranking.is_blank(self) -> Bool { @is_empty() and @board.knowledge.links.is_empty() }
-
-spec fn Ranking.has_gained(self, answers: [Answer<K>], earlier: Ranking<K>) -> Bool {
-  every a: K, said: Verdict, b: K {
-    @was_answered(a, said, b) == (earlier.was_answered(a, said, b) or says(answers, a, said, b))
-  }
-}
-
-spec fn Ranking.only_moved_items(self, earlier: Ranking<K>) -> Bool {
-  @keys == earlier.keys
-    and identical(@ids, earlier.ids)
-    and identical(@board.knowledge, earlier.board.knowledge)
-}
-
-// Whether an answer is in a list, either way round.
-pub spec fn says<K: Key + Copy + Owned>(
-  answers: [Answer<K>],
-  first: K,
-  verdict: Verdict,
-  second: K,
-) -> Bool {
-  answers.has(Answer { first, verdict, second })
-    or answers.has(Answer { first: second, verdict: opposite(verdict), second: first })
-}
-
-pub spec fn Ranking.are_all_known(self, keys: [K]) -> Bool {
-  every a in keys {
-    every b in keys { @verdict(a, b) is not none }
-  }
-}
-
-// A question that's listed both ways round was asked one of those ways.
-pub spec fn Ranking.has_asked_just(self, asked: [Question<K>]) -> Bool {
-  (every first: K, second: K {
-    if @was_asked(first, second) { asked.has(Question { first, second }) }
-  })
-    and every question in asked {
-      @was_asked(question.first, question.second) or @was_asked(question.second, question.first)
-    }
-}
-
-// Whether a ranking has just the items, answers and questions that a snapshot lists.
-pub spec fn Ranking.matches(self, snapshot: Snapshot<K>) -> Bool {
-  @keys == snapshot.items
-    and (every key: K {
-      @has(key) == (snapshot.settled.has(key) or snapshot.pending.has(key))
-    })
-    and (every a: K, said: Verdict, b: K {
-      @was_answered(a, said, b) == says(snapshot.answers, a, said, b)
-    })
-    and @has_asked_just(snapshot.questions())
-}
-
-pub spec fn Snapshot.questions(self) -> [Question<K>] { @asked + @unanswered }
-
-// It has no item twice, it only names its own items, and some outcome fits all of its answers.
-pub spec fn Snapshot.makes_sense<K: Key + Copy + Owned>(self) -> Bool {
-  @items.all_distinct(key => key)
-    and @settled.all_distinct(key => key)
-    and @pending.all_distinct(key => key)
-    and (every key in @settled { @items.has(key) })
-    and (every key in @pending { @items.has(key) and not @settled.has(key) })
-    and (every question in @questions() {
-      @items.has(question.first) and @items.has(question.second)
-    })
-    and any places: List<Int> { @allows(places) }
-}
-
-pub spec fn Snapshot.allows<K: Key + Copy + Owned>(self, places: [Int]) -> Bool {
-  places.size >= @items.size and every answer in @answers {
-    any a in 0..@items.size {
-      any b in 0..@items.size {
-        a != b
-          and @items[a] == answer.first
-          and @items[b] == answer.second
-          and knowledge.verdict_in(places, a, b) == answer.verdict
-      }
-    }
-  }
 }

@@ -1,6 +1,18 @@
 // Lemmas that carry facts about numbered items over to the caller's keys.
 part of askrank
 
+// Only the caller's answers rule an outcome out.
+pub proof fn allows_what_fits<K: Key + Copy + Owned>(ranking: Ranking<K>, places: [Int]) {
+  require places.size >= ranking.keys.size
+  claim ranking.allows(places) == every a: K, said: Verdict, b: K {
+    if ranking.was_answered(a, said, b) { ranking.verdict_in(places, a, b) == said }
+  }
+
+  prove every link in ranking.board.knowledge.links {
+    ranking.was_answered(ranking.keys[link.upper], link.verdict(), ranking.keys[link.lower])
+  }
+}
+
 proof fn chain_has_links<K: Key + Copy + Owned>(
   ranking: Ranking<K>,
   chain: [Answer<K>],

@@ -1,0 +1,135 @@
+// The words that a Ranking's claims are written in.
+part of askrank
+
+pub spec fn Ranking.is_settled(self, key: K) -> Bool {
+  @ids.get(key) is some(id) and @board.settled.has(id)
+}
+
+pub spec fn Ranking.is_pending(self, key: K) -> Bool {
+  @ids.get(key) is some(id) and @board.pending.has(id)
+}
+
+// Whether a bound is the nearest of the settled items that have this verdict against `key`, or is
+// none because none has.
+pub spec fn Ranking.is_nearest(self, bound: K?, verdict: Verdict, key: K) -> Bool {
+  (if bound is some(item) { @is_settled(item) and @verdict(item, key) == verdict } else { true })
+    and every other: K {
+      if @is_settled(other) and @verdict(other, key) == verdict {
+        bound is some(item) and (@verdict(other, item) == verdict or @verdict(other, item) == :ties)
+      }
+    }
+}
+
+// Whether `ask` has returned this question, this way round.
+pub spec fn Ranking.was_asked(self, first: K, second: K) -> Bool {
+  @ids.get(first) is some(item)
+    and @ids.get(second) is some(pivot)
+    and @questions.asked.has(Pair { item, pivot })
+}
+
+pub spec fn Ranking.is_open(self, first: K, second: K) -> Bool {
+  @was_asked(first, second) and @has(first) and @has(second) and @verdict(first, second) is none
+}
+
+// No question is there twice, either way round.
+pub spec fn are_distinct<K: Key + Copy + Owned>(list: [Question<K>]) -> Bool {
+  every j, later in list {
+    every earlier in list[..j] {
+      earlier != later and earlier != Question { first: later.second, second: later.first }
+    }
+  }
+}
+
+// Whether `answer` has accepted this, either way round.
+pub spec fn Ranking.was_answered(self, first: K, verdict: Verdict, second: K) -> Bool {
+  @ids.get(first) is some(a)
+    and @ids.get(second) is some(b)
+    and @board.knowledge.was_told(a, verdict, b)
+}
+
+pub spec fn opposite(verdict: Verdict) -> Verdict {
+  match verdict {
+    :beats => :loses_to
+    :ties => :ties
+    :loses_to => :beats
+  }
+}
+
+// A possible outcome is a place for each item, in the order that they were added. The lower place
+// wins, and equal places tie.
+pub spec fn Ranking.verdict_in(self, places: [Int], first: K, second: K) -> Verdict? {
+  knowledge.verdict_in(places, try @ids.get(first), try @ids.get(second))
+}
+
+// Whether an outcome fits every answer that was accepted.
+pub spec fn Ranking.allows(self, places: [Int]) -> Bool { @board.knowledge.allows(places) }
+
+pub spec fn Ranking.could_be(self, first: K, verdict: Verdict, second: K) -> Bool {
+  any places: List<Int> {
+    @allows(places) and @verdict_in(places, first, second) == verdict
+  }
+}
+
+pub spec fn Ranking.fits(self, places: [Int], answers: [Answer<K>]) -> Bool {
+  every answer in answers {
+    @verdict_in(places, answer.first, answer.second) == answer.verdict
+  }
+}
+
+// Whether these are accepted answers that join up, and lead from `upper` down to `lower`.
+pub spec fn Ranking.is_chain(self, chain: [Answer<K>], upper: K, lower: K) -> Bool {
+  chain.size > 0
+    and chain[0].first == upper
+    and chain[chain.size - 1].second == lower
+    and (every at in 1..chain.size { chain[at - 1].second == chain[at].first })
+    and every answer in chain {
+      answer.verdict != :loses_to and @was_answered(answer.first, answer.verdict, answer.second)
+    }
+}
+
+pub spec fn Ranking.is_shortest_chain(self, chain: [Answer<K>], upper: K, lower: K) -> Bool {
+  opaque
+  @is_chain(chain, upper, lower) and every other: List<Answer<K>> {
+    if @is_chain(other, upper, lower) { chain.size <= other.size }
+  }
+}
+
+// An item's rank in an outcome, among those that are now in the ranking.
+pub spec fn Ranking.rank_in(self, places: [Int], key: K) -> Int {
+  require @has(key)
+
+  board.rank_in(places, @board.settled + @board.pending, @ids[key])
+}
+
+pub spec fn Ranking.could_rank(self, key: K, rank: Int) -> Bool {
+  @has(key) and any places: List<Int> { @allows(places) and @rank_in(places, key) == rank }
+}
+
+// It falls with each answer that wasn't known, so there can only be so many of those.
+pub spec fn Ranking.room_to_learn(self) -> Int { @board.knowledge.room_to_learn() }
+
+pub spec fn Ranking.keeps_verdicts(self, earlier: Ranking<K>) -> Bool {
+  every a: K, b: K {
+    if earlier.verdict(a, b) is some(known) { @verdict(a, b) == known }
+  }
+}
+
+pub spec fn Ranking.keeps_settled(self, earlier: Ranking<K>) -> Bool {
+  every key: K {
+    if earlier.is_settled(key) { not @is_pending(key) }
+  }
+}
+
+pub spec fn Ranking.has_same_items(self, other: Ranking<K>) -> Bool {
+  every key: K {
+    @has(key) == other.has(key) and @ids.has(key) == other.ids.has(key)
+  }
+}
+
+pub spec fn Ranking.has_same_questions(self, other: Ranking<K>) -> Bool {
+  every a: K, b: K { @was_asked(a, b) == other.was_asked(a, b) }
+}
+
+pub spec fn Ranking.has_same_answers(self, other: Ranking<K>) -> Bool {
+  every a: K, said: Verdict, b: K { @was_answered(a, said, b) == other.was_answered(a, said, b) }
+}
