@@ -54,12 +54,15 @@ test "a key is added once, and an answer needs two different keys that were adde
   expect ranking.add('a') fails :already_added('a')
   expect ranking.answer('a', :beats, 'z') fails :never_added('z')
   expect ranking.answer('a', each(Verdict.all), 'a') fails :compared_with_itself('a')
-  expect ranking.verdict('a', 'z') is none
+  expect ranking.verdict('a', 'z') is none and ranking.verdict('z', 'a') is none
 }
 
 test "a refusal reads as a sentence" {
   refusal: Refusal<Char> = :contradicts(answers("a>b b=c"))
   expect "{refusal}" == "it contradicts earlier answers: a beats b, b ties c"
+  others: List<Refusal<Char>> = [:already_added('a'), :never_added('b'), :compared_with_itself('c')]
+  expect others.map(other => "{other}")
+    == ["a has been added before", "b was never added", "c can't be compared with itself"]
 }
 
 // Writes the order like "a bc d", where b and c tie.

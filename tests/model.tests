@@ -195,6 +195,10 @@ fn Trial.check_order(self) {
   settled = order.flat_map(tier => tier)
   expect (settled + @ranking.pending()).sorted() == @model.present.sorted()
   expect @ranking.is_complete() == (settled.size == @model.present.size)
+  for items in order + [@ranking.pending()] {
+    expect items == @model.added.filter(item => items.has(item))
+  }
+
   for at, tier in order {
     expect tier.all(item => @model.follows(item, tier[0]) == :ties)
     expect at == 0 or @model.follows(order[at - 1][0], tier[0]) == :beats
@@ -226,8 +230,9 @@ fn Trial.check_items(self) {
 
 // It has each accepted answer once, each question that was asked, and no others.
 fn Trial.check_history(self) {
-  Snapshot { answers, asked, .. } = @ranking.snapshot()
+  Snapshot { answers, asked, unanswered, .. } = @ranking.snapshot()
   expect answers.all(answer => @model.was_accepted(answer)) and asked == @model.asked
+  expect unanswered == asked.filter(pair => @model.follows(pair.first, pair.second) is none)
   for given in @model.accepted {
     expect answers.count(answer => answer == given or answer == turned(given)) == 1
   }

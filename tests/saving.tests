@@ -75,6 +75,9 @@ test "a snapshot that makes no sense is refused" {
   expect Ranking.restore(Snapshot { ..good, answers: good.answers + [wrong] }) fails :contradicts(_)
   expect Ranking.restore(Snapshot { ..good, pending: ["ash"] }) fails :already_added("ash")
   expect Ranking.restore(Snapshot { ..good, pending: ["fern"] }) fails :never_added("fern")
+  expect Ranking.restore(Snapshot { ..good, items: good.items + ["echo"] }) fails :already_added(
+    "echo"
+  )
   stray = Question<Text> { first: "ash", second: "fern" }
   expect Ranking.restore(Snapshot { ..good, asked: [stray] }) fails :never_added("fern")
 }
