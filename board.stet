@@ -285,21 +285,4 @@ pub proof fn lists_each_once(board: Board) {
   claim board.settled.all_distinct(id => id) and board.pending.all_distinct(id => id)
   claim every id in board.settled { board.has(id) and id < board.knowledge.size() }
   claim every id in board.pending { board.has(id) and id < board.knowledge.size() }
-
-  counted_once_is_distinct(board.settled)
-  counted_once_is_distinct(board.pending)
-  prove every id in board.settled { board.settled.count_of(id) > 0 }
-  prove every id in board.pending { board.pending.count_of(id) > 0 }
-}
-
-proof fn counted_once_is_distinct(ids: [Id]) {
-  require every id: Id { ids.count_of(id) <= 1 }
-  claim ids.all_distinct(id => id)
-
-  if ids.last() is some(last) {
-    rest = ids[..ids.size - 1]
-    prove every id: Id { ids.count_of(id) == rest.count_of(id) + Int(id == last) }
-    counted_once_is_distinct(rest)
-    prove rest.count_of(last) == 0
-  }
 }

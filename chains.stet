@@ -96,16 +96,10 @@ fn visit_new(edit visits: [Visit?], ids: [Id], visit: Visit) -> List<Id> {
   claim unvisited(visits) + result.size == unvisited(old visits)
 
   var found = List<Id>()
-  for at, id in ids {
-    invariant every other: Id {
-      found.has(other) == (ids[..at].has(other) and not is_visited(old visits, other))
-    }
-
+  for id in ids {
     invariant every other in 0..visits.size {
       visits[other] == if found.has(other) { some(visit) } else { (old visits)[other] }
     }
-
-    invariant unvisited(visits) + found.size == unvisited(old visits)
 
     if visits[id] is none {
       visits[id] = visit

@@ -52,6 +52,8 @@ pub fn Questions.open(self, board: Board) -> List<Pair> {
 
   claim are_distinct(result) by {
     filter_keeps_distinct(@asked, pair => not board.knowledge.is_known(pair.item, pair.pivot))
+
+    // That gives `unanswered`, which is filtered in turn.
     filter_keeps_distinct(@unanswered, pair => board.has(pair.item) and board.has(pair.pivot))
   }
 

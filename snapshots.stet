@@ -68,7 +68,6 @@ fn Ranking.answer_all(edit self, answers: [Answer<K>]) fails Refusal<K> {
   }
 
   for at, answer in answers {
-    invariant @keys == old @keys and identical(@ids, old @ids) and @has_same_items(old self)
     invariant @has_gained(answers[..at], old self)
     invariant every places: List<Int> {
       if (old self).allows(places) and (old self).fits(places, answers) { @allows(places) }

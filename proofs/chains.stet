@@ -65,8 +65,6 @@ proof fn known_is_visited(knowledge: Knowledge, visits: [Visit?], upper: Id, low
   }
 
   outcome_fits(knowledge, is_last)
-  places = knowledge.outcome_with(is_last)
-  prove places[upper] <= places[lower]
 }
 
 proof fn chain_is_no_shorter(
@@ -82,7 +80,6 @@ proof fn chain_is_no_shorter(
   claim is_within(visits, lower, chain.size)
 
   last = chain[chain.size - 1]
-  prove is_step(knowledge, last.upper, lower)
   if chain.size > 1 {
     chain_is_no_shorter(knowledge, visits, chain[..chain.size - 1], upper, last.upper)
   }

@@ -52,8 +52,6 @@ proof fn chain_forces_verdict<K: Key + Copy + Owned>(
   prove ranking.verdict_in(places, last.first, lower) == last.verdict
   if chain.size > 1 {
     rest = chain[..chain.size - 1]
-    prove ranking.is_chain(rest, upper, last.first)
-    prove ranking.fits(places, rest)
     chain_forces_verdict(ranking, places, rest, upper, last.first)
     knowledge.verdicts_join(
       ranking.board.knowledge,
@@ -79,8 +77,9 @@ pub proof fn answers_decide_verdicts<K: Key + Copy + Owned>(one: Ranking<K>, oth
   prove every a: K, b: K {
     if other.verdict(a, b) is some(known) { one.verdict(a, b) == known }
   } by {
+    // If `one` had no verdict, these two outcomes would disagree about the pair.
     prove other.allows(one.board.knowledge.worst_outcome(one.ids[a]))
-    prove other.allows(one.board.knowledge.worst_outcome(one.ids[b]))
+      and other.allows(one.board.knowledge.worst_outcome(one.ids[b]))
   }
 }
 
