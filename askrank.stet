@@ -84,7 +84,7 @@ pub type Ranking<K: Key + Copy + Owned> {
   claim every key, id in @ids { id < @keys.size and @keys[id] == key }
   claim every pair in @questions.asked { pair.item < @keys.size and pair.pivot < @keys.size }
   claim every link in @board.knowledge.links { link.upper != link.lower }
-  claim @questions.is_current(@board.knowledge)
+  claim @questions.is_valid(@board.knowledge)
   // An answer that's accepted holds for good.
   claim every pub method { @keeps_verdicts(old self) }
   // Items only come and go when the caller says so, and one that has settled stays settled.
@@ -356,13 +356,13 @@ fn Ranking.present_id(self, key: K) -> Id? {
 fn Ranking.id_of(self, key: K) -> Id fails Refusal<K> { @ids.get(key) else fail :never_added(key) }
 
 fn Ranking.chain_between(self, a: Id, b: Id) -> List<Answer<K>> {
-  proved require a != b and @board.knowledge.is_known(a, b)
+  require a != b, @board.knowledge.is_known(a, b)
 
   if @board.knowledge.is_at_least(a, b) { @chain_down(a, b) } else { @chain_down(b, a) }
 }
 
 fn Ranking.chain_down(self, upper: Id, lower: Id) -> List<Answer<K>> {
-  proved require upper != lower and @board.knowledge.is_at_least(upper, lower)
+  require upper != lower, @board.knowledge.is_at_least(upper, lower)
   claim @is_shortest_chain(result, @keys[upper], @keys[lower])
   claim every places: List<Int> {
     if @fits(places, result) {

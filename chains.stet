@@ -58,10 +58,10 @@ fn search(knowledge: Knowledge, start: Id) -> List<Visit?> {
   claim every id in 0..result.size { is_explored(knowledge, result, id) }
 
   successors = list_successors(knowledge)
-  var visits = List<Visit?>.filled(knowledge.size(), none), queue: List<Id> = [start], at = 0
+  var visits = List<Visit?>.filled(knowledge.size(), none), queue: List<Id> = [start]
   visits[start] = Visit { distance: 0, previous: start }
-  while at < queue.size {
-    decreases unvisited(visits) + queue.size - at
+  for at in 0..knowledge.size() {
+    invariant at <= queue.size and unvisited(visits) + queue.size == knowledge.size()
     invariant is_tree(knowledge, visits, start) and is_queue(visits, queue)
     invariant every id in queue[..at] { is_explored(knowledge, visits, id) }
     invariant every id in queue { is_within(visits, id, at) }
@@ -69,14 +69,10 @@ fn search(knowledge: Knowledge, start: Id) -> List<Visit?> {
       every id in queue { is_within(visits, id, distance_of(visits, queue[at]) + 1) }
     }
 
-    previous = queue[at]
+    previous = queue.get(at) else break
     Visit { distance, .. } = visits[previous] else panic("an item is visited as it's queued")
-    queue.extend(visit_new(edit visits, successors[previous], Visit {
-      distance: distance + 1,
-      previous,
-    }))
-
-    at += 1
+    visit = Visit { distance: distance + 1, previous }
+    queue.extend(visit_new(edit visits, successors[previous], visit))
   }
 
   visits
@@ -114,11 +110,11 @@ fn trace_back(knowledge: Knowledge, visits: [Visit?], start: Id, end: Id) -> Lis
   proved require is_tree(knowledge, visits, start) and start != end and is_visited(visits, end)
   claim is_chain(knowledge, result, start, end) and result.size == distance_of(visits, end)
 
+  Visit { distance, .. } = visits[end] else panic("all that's known follows from a chain")
   var chain = List<Link>(), id = end
-  while id != start {
-    decreases distance_of(visits, id)
-    invariant is_visited(visits, id)
-      and chain.size + distance_of(visits, id) == distance_of(visits, end)
+  for traced in 0..distance {
+    invariant chain.size == traced and is_visited(visits, id)
+    invariant traced + distance_of(visits, id) == distance
     invariant every link in chain { knowledge.was_told(link.upper, link.verdict(), link.lower) }
     invariant every at in 1..chain.size { chain[at].lower == chain[at - 1].upper }
     invariant if chain.last() is some(last) {
@@ -127,8 +123,7 @@ fn trace_back(knowledge: Knowledge, visits: [Visit?], start: Id, end: Id) -> Lis
       id == end
     }
 
-    Visit { previous, .. } =
-      visits[id] else panic("all that's known follows from a chain of answers")
+    Visit { previous, .. } = visits[id] else panic("each visit follows another")
     chain.push(Link { upper: previous, lower: id, is_tie: knowledge.is_at_least(id, previous) })
     id = previous
   }

@@ -17,11 +17,10 @@ pub type Questions {
   // Those whose answers aren't known, kept apart so that no call has to search them all.
   pub readonly unanswered: List<Pair>,
 }
-  claim are_distinct(@asked)
 
 // A pair that's listed again, either way round, counts once.
 pub fn Questions.of(pairs: [Pair], knowledge: Knowledge) -> Questions {
-  claim result.is_current(knowledge)
+  claim result.is_valid(knowledge)
   claim every pair in result.asked { pairs.has(pair) }
   claim every pair in pairs {
     any other in result.asked { is_same_pair(pair, other) }
@@ -45,12 +44,13 @@ pub fn Questions.of(pairs: [Pair], knowledge: Knowledge) -> Questions {
 
 // The unanswered pairs whose items are both on the board.
 pub fn Questions.open(self, board: Board) -> List<Pair> {
-  proved require @is_current(board.knowledge)
-  claim every pair: Pair {
-    result.has(pair) == (@asked.has(pair) and is_needed(board, pair))
+  claim if @is_valid(board.knowledge) {
+    every pair: Pair {
+      result.has(pair) == (@asked.has(pair) and is_needed(board, pair))
+    }
   }
 
-  claim are_distinct(result) by {
+  claim if @is_valid(board.knowledge) { are_distinct(result) } by {
     filter_keeps_distinct(@asked, pair => not board.knowledge.is_known(pair.item, pair.pivot))
 
     // That gives `unanswered`, which is filtered in turn.
@@ -62,8 +62,7 @@ pub fn Questions.open(self, board: Board) -> List<Pair> {
 
 // Returns up to `limit` new questions, for pending items that aren't waiting for an answer.
 pub fn Questions.ask(edit self, board: Board, limit: Size, crowding: Size) -> List<Pair> {
-  proved require @is_current(board.knowledge)
-  claim @is_current(board.knowledge)
+  claim if (old self).is_valid(board.knowledge) { @is_valid(board.knowledge) }
   claim @asked == old @asked + result and result.size <= limit
   claim every pair in result { is_needed(board, pair) }
   claim if result.size < limit and @open(board).size <= crowding {
@@ -138,9 +137,10 @@ fn is_same_question(knowledge: Knowledge, a: Pair, b: Pair) -> Bool {
     or (knowledge.ties(a.item, b.pivot) and knowledge.ties(a.pivot, b.item))
 }
 
-// Whether `unanswered` has kept up with what's known.
-pub spec fn Questions.is_current(self, knowledge: Knowledge) -> Bool {
-  @unanswered == @asked.filter(pair => not knowledge.is_known(pair.item, pair.pivot))
+// Whether no pair was asked twice, and `unanswered` has kept up with what's known.
+pub spec fn Questions.is_valid(self, knowledge: Knowledge) -> Bool {
+  are_distinct(@asked)
+    and @unanswered == @asked.filter(pair => not knowledge.is_known(pair.item, pair.pivot))
 }
 
 pub spec fn is_needed(board: Board, pair: Pair) -> Bool {
