@@ -117,6 +117,7 @@ pub fn Ranking.add(edit self, take key: K) fails Refusal<K> {
 // Takes an item out, and returns whether it was in. Its questions are no longer open, but answers
 // about it still count, including late ones.
 pub fn Ranking.remove(edit self, key: K) -> ignorable Bool {
+  claim never panics
   claim result == (old self).has(key)
   claim every other: K { @has(other) == (other != key and (old self).has(other)) }
 
@@ -128,6 +129,7 @@ pub fn Ranking.remove(edit self, key: K) -> ignorable Bool {
 // Returns a removed item to the ranking with all that's known of it, or returns false if the key
 // isn't one that's been removed. Its unanswered questions are open again.
 pub fn Ranking.put_back(edit self, key: K) -> Bool {
+  claim never panics
   claim result == (old @ids.has(key) and not (old self).has(key))
   claim every other: K {
     @has(other) == ((old self).has(other) or (result and other == key))
@@ -153,6 +155,7 @@ pub fn Ranking.has(self, key: K) -> Bool {
 // settled ones isn't asked about one that already has n + `crowding` questions out. Raise
 // `crowding` to keep more judges busy at the start, at the cost of more questions in all.
 pub fn Ranking.ask(edit self, limit: Size = no_limit, crowding: Size = 4) -> List<Question<K>> {
+  claim never panics
   claim result.size <= limit
   claim every question in result { @has(question.first) and @has(question.second) }
   claim every question in result { @verdict(question.first, question.second) is none }
@@ -188,6 +191,7 @@ pub fn Ranking.ask(edit self, limit: Size = no_limit, crowding: Size = 4) -> Lis
 // Returns the questions that have been asked and still need an answer, oldest first. If a question
 // is lost or its judge gives up, find it here, since `ask` won't return it again.
 pub fn Ranking.open_questions(self) -> List<Question<K>> {
+  claim never panics
   claim every first: K, second: K {
     result.has(Question { first, second }) == @is_open(first, second)
   }
@@ -203,6 +207,7 @@ pub fn Ranking.answer(edit self, first: K, verdict: Verdict, second: K) fails Re
   spec known = (old self).verdict(first, second)
   spec are_added = old @ids.has(first) and old @ids.has(second)
 
+  claim never panics
   claim succeeds == (are_added and first != second and (known is none or known == verdict))
   claim if succeeds { @verdict(first, second) == verdict } else { identical(self, old self) }
 
@@ -265,6 +270,7 @@ pub fn Ranking.verdict(self, first: K, second: K) -> Verdict? {
 
 // Returns the settled items, best first. Those that tie share a list, in the order they were added.
 pub fn Ranking.order(self) -> List<List<K>> {
+  claim never panics
   claim every i, tier in result {
     every j, later in result {
       every a in tier {
@@ -286,6 +292,7 @@ pub fn Ranking.order(self) -> List<List<K>> {
 
 // Returns the items that haven't settled, in the order that they were added.
 pub fn Ranking.pending(self) -> List<K> {
+  claim never panics
   claim every key: K { result.has(key) == @is_pending(key) }
 
   @keys_of(@board.pending.sorted())
@@ -302,6 +309,7 @@ pub fn Ranking.is_complete(self) -> Bool {
 // Returns the best and worst rank that an item could take among all those now in the ranking, or
 // none if it isn't one of them. Even a settled item's may differ, while others are pending.
 pub fn Ranking.ranks(self, key: K) -> Ranks? {
+  claim never panics
   claim (result is not none) == @has(key)
   claim if result is some(ranks) {
     every places: List<Int> {
@@ -318,6 +326,7 @@ pub fn Ranking.ranks(self, key: K) -> Ranks? {
 
 // Returns none if the item isn't in the ranking.
 pub fn Ranking.bounds(self, key: K) -> Bounds<K>? {
+  claim never panics
   claim (result is not none) == @has(key)
   claim if result is some(bounds) {
     @is_nearest(bounds.after, :beats, key) and @is_nearest(bounds.before, :loses_to, key)

@@ -73,7 +73,7 @@ pub fn Questions.ask(edit self, board: Board, limit: Size, crowding: Size) -> Li
 
   var open = @open(board), waiting = BitSet.new(), crowds = Map<Id, Int>()
   for at, pair in open {
-    invariant every _, crowd in crowds { crowd <= at }
+    invariant every _, crowd in crowds { 0 <= crowd <= at }
     invariant every id: Id {
       if waiting.has(id) {
         any other in open { id == other.item or id == other.pivot }
@@ -88,7 +88,7 @@ pub fn Questions.ask(edit self, board: Board, limit: Size, crowding: Size) -> Li
   var chosen = List<Pair>()
   for at, item in board.pending {
     invariant open == @open(board) + chosen
-    invariant every _, crowd in crowds { crowd <= open.size }
+    invariant every _, crowd in crowds { 0 <= crowd <= open.size }
     invariant if open.size <= crowding {
       every done in board.pending[..at] {
         any pair in open { is_about(board.knowledge, pair, done) }

@@ -2,6 +2,7 @@
 part of askrank
 
 pub fn Ranking.snapshot(self) -> Snapshot<K> {
+  claim never panics
   claim @matches(result)
   claim every key: K { result.settled.has(key) == @is_settled(key) }
   claim every a: K, b: K {
