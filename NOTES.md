@@ -14,7 +14,7 @@
 ## Rules that must always hold
 1. The settled order agrees with every answer that was accepted.
 2. Nobody is asked a question whose answer follows from earlier answers.
-3. Nobody is asked the same question twice.
+3. Nobody is asked the same question twice, even after a restart or an undo.
 4. An answer is refused just when it contradicts earlier ones. The refusal shows a chain of accepted
    answers that it conflicts with, and changes nothing.
 5. Nothing that's known is lost or made up, however late an answer comes and whoever settles or leaves.
@@ -30,4 +30,5 @@
 - An answer that was already known is accepted. It's kept once, and may appear in a later chain.
 - An answer that compares an item with itself is refused, even if it says that they tie.
 - If `bounds` has a choice of items that tie, it may name any of them.
-- A question that a snapshot lists twice, either way round, counts once, as it was first listed.
+- `restore` counts the questions in a snapshot's `asked`, and then its `unanswered`, as asked. One that's
+  listed twice, either way round, counts once, as it was first listed.

@@ -72,19 +72,51 @@ to some thousands of items, and not millions.
 
 ## What's proved
 
-- `order()` has just the items that have settled, and agrees with every answer that was accepted.
-- No call changes a verdict that's known. So a late answer or a removal can't overturn a placement.
-- An answer about two different items that were added is refused exactly when another verdict is
-  already known, and a refusal changes nothing.
-- Whatever follows from a chain of recorded answers is known, and whatever is known is true of every
-  ranking that fits them.
-- `ask` never returns a pair whose verdict is known, or that it has returned before, either way round.
-- However the remaining questions are answered, an item's rank among the present items will be within
-  its `ranks`.
+- **The order.** `order()` has just the items that have settled, and agrees with every answer that was
+  accepted. An item is pending just until it's known against every settled one, and once it has settled
+  it stays so until it's removed. `add`, `remove` and `put_back` only move the item that they're given
+  in or out, and no other call moves any.
+- **What's known.** The answers on record are exactly those that `answer` accepted. `verdict` gives just
+  what's true of every outcome that fits them. No call changes a verdict that's known, so a late answer
+  or a removal can't overturn a placement.
+- **Refusals.** An answer about two different items that were added is refused exactly when another
+  verdict is already known, and a refusal changes nothing. Its chain is made of accepted answers, joins
+  up from one of the two items to the other, and rules the answer out by itself. No shorter chain has
+  the same start and end.
+- **Questions.** `ask` never returns a pair whose verdict is known, or that it has returned before,
+  either way round. `open_questions` lists, once each, just those that were asked, aren't known and have
+  both items in the ranking.
+- **Progress.** If any item is pending, a question is open after `ask`, unless its limit is 0. Asking
+  and answering open questions in turn comes to an end with every item settled, whatever the answers
+  are.
+- **Ranks and bounds.** However the remaining questions are answered, an item's rank among the present
+  items will be within its `ranks`, and it could take the rank at either end. `bounds` names the nearest
+  settled item that's known to be on each side, if there is one.
+- **Restarts.** A ranking's own snapshot is always restored, with the same items settled and pending,
+  the same answers and verdicts, and the same questions asked. An edited one, if it's accepted, gives
+  just the items, answers and questions that it lists. So all of the above holds across a restart, and
+  undoing an answer doesn't get a question asked twice.
 
-The proofs that involve keys are checked for keys of Int.
+terms.stet defines the words that these claims use, and laws.stet has those about several calls.
 
-These are only tested, mostly against a model that lists every possible ranking of five items: that
-`ask` keeps giving questions until everything has settled, and how many it takes; that a refusal's
-chain is right and is the shortest; that an item really could take its best and its worst rank;
-`bounds` and `open_questions`; and that a restored snapshot carries on where the ranking left off.
+### Where the proofs stop
+
+- They're checked for keys of Int.
+- A restored ranking only knows what its snapshot holds, so it may repeat a question that was asked
+  after the snapshot was taken. Save before you hand questions out. A snapshot from before the `asked`
+  field only holds the questions that were unanswered, so an undo may get one of its others asked again.
+- `ask`, `answer`, `remove`, `put_back`, `open_questions`, `order`, `pending`, `ranks`, `bounds` and
+  `snapshot` are proved not to panic, short of running out of memory. For the other calls, the proofs
+  cover those that return or fail.
+
+### What's only tested
+
+Most of these are tested against a model that lists every possible ranking of five items.
+
+- Which questions `ask` chooses and how many it takes, what `crowding` holds back, that a pending item
+  gets one at a time, and that items which tie don't get the same one.
+- The order of `open_questions`, of `pending` and of the items that tie. That `order` and `pending`
+  list no item twice, and that `order` has no empty tier.
+- That a restart keeps those orders and the pending items' turns, that a snapshot which makes no sense
+  is refused, and that snapshots read back from JSON and bytes, including older ones.
+- Which refusal a bad key gets, and how each refusal reads.
