@@ -22,7 +22,8 @@
 7. Every item settles if the questions get answered.
 
 ## Other rules
-- A settled item stays settled until it's removed, but its rank can still move while others are pending.
+- A settled item stays settled until it's removed or an answer is undone, but its rank can still move
+  while others are pending.
 - Pending items get their turns in a shuffled order, which is the same for the same calls.
 - A question closes when its answer follows from others, or when one of its items is removed. If the
   item is put back, the question is in `open_questions` again, and `ask` doesn't repeat it.

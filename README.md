@@ -103,8 +103,10 @@ terms.stet defines the words that these claims use, and laws.stet has those abou
 
 - They're checked for keys of Int.
 - A restored ranking only knows what its snapshot holds, so it may repeat a question that was asked
-  after the snapshot was taken. Save before you hand questions out. A snapshot from before the `asked`
-  field only holds the questions that were unanswered, so an undo may get one of its others asked again.
+  after the snapshot was taken. Save after `ask`, before you hand its questions out.
+- A snapshot from before the `asked` field only holds the questions that were unanswered, so an undo
+  may get one of the others asked again.
+- An undo takes back the verdicts that rested on that answer, so a settled item may be pending again.
 - `ask`, `answer`, `remove`, `put_back`, `open_questions`, `order`, `pending`, `ranks`, `bounds` and
   `snapshot` are proved not to panic, short of running out of memory. For the other calls, the proofs
   cover those that return or fail.
