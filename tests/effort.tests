@@ -5,12 +5,14 @@ import random
 data Effort { questions: Int = 0, rounds: Int = 0 }
 
 // In each round, it asks up to `at_once` questions, and answers those about the best items first.
-// That's the worst order, since the first item to settle in a gap then never splits the others.
+// That's the worst order, since the first item to settle in a gap then never splits the others. The
+// first round also has any questions that were open already.
 fn rank_all(edit ranking: Ranking<Int>, items: [Int], at_once: Size) -> Effort {
   for item in items { ranking.add(item) }
   var effort = Effort {}
   while not ranking.is_complete() {
-    round = ranking.ask(at_once).sorted_by(question => question.first)
+    open = ranking.open_questions()
+    round = (open + ranking.ask(at_once)).sorted_by(question => question.first)
     expect not round.is_empty()
     for question in round {
       verdict: askrank.Verdict = if question.first < question.second { :beats } else { :loses_to }
@@ -57,4 +59,24 @@ test "a batch that all lands in one gap doesn't take a question for each pair" {
 
   // Each takes up to 7 questions to get past the earlier items.
   expect rank_all(edit ranking, hundred_items(each(Arrival.all)), 100).questions <= 700 + 650
+}
+
+fn undone(ranking: Ranking<Int>, winner: Int, loser: Int) -> Ranking<Int> {
+  var snapshot = ranking.snapshot()
+  snapshot.answers.retain(answer => (answer.first, answer.second) != (winner, loser))
+  Ranking.restore(snapshot)
+}
+
+test "undoing a slip about the worst item leaves the other hundred in order" {
+  var ranking = Ranking<Int>.new()
+  _ = rank_all(edit ranking, hundred_items(:shuffled), 100)
+  ranking.add(100)
+  expect ranking.ask() == [askrank.Question { first: 100, second: 50 }]
+  ranking.answer(100, :beats, 50)
+  _ = rank_all(edit ranking, [], 100)
+
+  ranking = undone(ranking, 100, 50)
+  pending = ranking.pending()
+  expect rank_all(edit ranking, [], 100).questions <= 7
+  expect pending == [100]
 }
