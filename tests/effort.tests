@@ -80,3 +80,22 @@ test "undoing a slip about the worst item leaves the other hundred in order" {
   expect rank_all(edit ranking, [], 100).questions <= 7
   expect pending == [100]
 }
+
+type Cut = Int where 1 <= it <= 99
+
+// Two lists are each in order, and a slip puts the whole of one on the wrong side of the other.
+test "undoing a slip between two lists unsettles the shorter, and is cheap to mend" (cut: Cut) {
+  var ranking = Ranking<Int>.new()
+  for item in hundred_items(each(Arrival.all)) { ranking.add(item) }
+  for item in 1..100 {
+    if item != cut { ranking.answer(item - 1, :beats, item) }
+  }
+
+  ranking.answer(99, :beats, 0)
+  ranking = undone(ranking, 99, 0)
+  expect ranking.pending().size == min(cut, 100 - cut)
+
+  // If they took their turns in order, each could need a whole search of its own.
+  expect rank_all(edit ranking, [], 1).questions <= 100
+  expect ranking.order() == List.filled_by(100, i => [i] + List<Int>())
+}

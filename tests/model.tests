@@ -51,6 +51,14 @@ fn Model.open_questions(self) -> List<Question<Int>> {
   })
 }
 
+// The size of the largest group of these items that are all known against each other.
+fn Model.most_in_order(self, items: [Int]) -> Int {
+  [first, ..] = items else return 0
+  rest = items[1..]
+  known = rest.filter(other => @follows(first, other) is not none)
+  max(@most_in_order(rest), 1 + @most_in_order(known))
+}
+
 fn Model.was_accepted(self, answer: Answer<Int>) -> Bool {
   @accepted.has(answer) or @accepted.has(turned(answer))
 }
@@ -127,6 +135,10 @@ fn Trial.undo(edit self, pick: u8) {
   @ranking = Ranking.restore(snapshot)
   @model.accepted.retain(answer => answer != struck and answer != turned(struck))
   @model.worlds = worlds_that_fit(all_worlds, @model.accepted)
+
+  // It unsettles no more items than it has to.
+  expect snapshot.settled.count(item => not @ranking.pending().has(item))
+    == @model.most_in_order(snapshot.settled)
 }
 
 fn Trial.ask(edit self, limit: Size, crowding: Size) {
