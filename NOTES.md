@@ -24,7 +24,8 @@
 ## Other rules
 - A settled item stays settled until it's removed or an answer is undone, but its rank can still move
   while others are pending.
-- Pending items get their turns in a shuffled order, which is the same for the same calls.
+- Pending items get their turns in a shuffled order, which is the same for the same calls. Those that
+  an undo has unsettled go first.
 - A question closes when its answer follows from others, or when one of its items is removed. If the
   item is put back, the question is in `open_questions` again, and `ask` doesn't repeat it.
 - A question isn't asked while another is open that only differs from it by items that tie.

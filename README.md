@@ -121,4 +121,5 @@ Most of these are tested against a model that lists every possible ranking of fi
   list no item twice, and that `order` has no empty tier.
 - That a restart keeps those orders and the pending items' turns, that a snapshot which makes no sense
   is refused, and that snapshots read back from JSON and bytes, including older ones.
+- That an undo leaves as many items settled as it can.
 - Which refusal a bad key gets, and how each refusal reads.

@@ -63,6 +63,16 @@ pub fn Board.enter_at(edit self, id: Id, turn: Size) {
   if not settle(@knowledge, edit @settled, id) { @pending.insert(turn, id) }
 }
 
+// The order in which to enter items that had settled, if some of their answers may have been
+// struck. One that has lost its place would keep out all that it's no longer known against, so the
+// most that can settle together go first. The rest are shuffled, for the same reason as in `enter`.
+pub fn Board.entry_order(self, ids: [Id]) -> List<Id> {
+  claim is_permutation(result, ids)
+
+  kept = BitSet.of(@knowledge.longest_run(ids))
+  ids.sorted_by(id => if kept.has(id) { (false, u64(0)) } else { (true, splitmix.mix(u64(id))) })
+}
+
 // What's known of the item is kept, since other items' bounds may rest on it.
 pub fn Board.remove(edit self, id: Id) {
   claim every other: Id { @has(other) == (other != id and (old self).has(other)) }

@@ -82,6 +82,26 @@ pub fn Knowledge.contradicts(self, link: Link) -> Bool {
   @verdict(link.upper, link.lower) is some(known) and known != link.verdict()
 }
 
+// Returns as many of these items as are known to be in the order in which they're listed.
+pub fn Knowledge.longest_run(self, ids: [Id]) -> List<Id> {
+  var sizes = List.filled(ids.size, 1)  // Of the longest run that starts at each position.
+  for at in reverse 0..ids.size {
+    for later in at + 1..ids.size {
+      if sizes[later] >= sizes[at] and @is_at_least(ids[at], ids[later]) {
+        sizes[at] = sizes[later] + 1
+      }
+    }
+  }
+
+  longest = sizes.max() else return []
+  var run = List<Id>()
+  for at, id in ids {
+    if sizes[at] == longest - run.size and @is_at_least(run.last() else id, id) { run.push(id) }
+  }
+
+  run
+}
+
 // Records an answer and all that follows from it. Returns the items that more is now known about.
 pub fn Knowledge.learn(edit self, link: Link) -> ignorable BitSet {
   require link.upper < @size(), link.lower < @size(), not @contradicts(link)

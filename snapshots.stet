@@ -28,7 +28,8 @@ pub fn Ranking.snapshot(self) -> Snapshot<K> {
 
 // Carries on from a snapshot. Its answers are checked again, and an item only settles if they bear
 // that out, so a snapshot that has been edited can't give a wrong order. If an answer has been
-// struck from it, the questions which that answer had closed are open again.
+// struck from it, the questions which that answer had closed are open again, and as many of the
+// settled items as can stay settled do.
 pub fn Ranking.restore(snapshot: Snapshot<K>) -> Ranking<K> fails Refusal<K> {
   claim if snapshot.makes_sense() { succeeds }
   claim if succeeds { result.matches(snapshot) }
@@ -38,7 +39,9 @@ pub fn Ranking.restore(snapshot: Snapshot<K>) -> Ranking<K> fails Refusal<K> {
 
   var ranking = Ranking.of_removed(snapshot.items)
   ranking.answer_all(snapshot.answers)
-  ranking.enter_all(snapshot.settled)
+  settled = ranking.entry_order(snapshot.settled)
+  prove if ranking.are_all_known(snapshot.settled) { ranking.are_all_known(settled) }
+  ranking.enter_all(settled)
   ranking.enter_all(snapshot.pending)
   ranking.set_asked(snapshot.asked + snapshot.unanswered)
   ranking
@@ -76,6 +79,17 @@ fn Ranking.answer_all(edit self, answers: [Answer<K>]) fails Refusal<K> {
 
     @answer(answer.first, answer.verdict, answer.second)
   }
+}
+
+fn Ranking.entry_order(self, keys: [K]) -> List<K> fails Refusal<K> {
+  claim succeeds == every key in keys { @ids.has(key) }
+  claim if succeeds {
+    every key: K { result.has(key) == keys.has(key) }
+  }
+
+  claim if succeeds and keys.all_distinct(key => key) { result.all_distinct(key => key) }
+
+  @keys_of(@board.entry_order(keys.map(key => @id_of(key))))
 }
 
 // Those that don't settle get their turns in this order.
