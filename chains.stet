@@ -3,7 +3,7 @@
 // It has its own breadth-first search, since `graph`'s makes no claims for a proof to build on.
 part proofs/chains
 
-import ./knowledge { Id, Knowledge, Link, outcome_fits }
+import ./knowledge { Id, Knowledge, Link, is_step, outcome_fits }
 
 // The search reached an item by `distance` answers, and the last of them led from `previous`.
 data Visit { distance: Size, previous: Id }
@@ -18,46 +18,23 @@ pub fn shortest_chain(knowledge: Knowledge, upper: Id, lower: Id) -> List<Link> 
     if is_chain(knowledge, other, upper, lower) { result.size <= other.size }
   }
 
-  visits = search(knowledge, upper)
+  visits = search(knowledge, upper, lower)
   proof known_is_visited(knowledge, visits, upper, lower)
   prove every other: List<Link> {
     if is_chain(knowledge, other, upper, lower) { is_within(visits, lower, other.size) }
   } by {
-    chain_is_no_shorter(knowledge, visits, other, upper, lower)
+    chain_is_no_shorter(knowledge, visits, other, upper, lower, lower)
   }
 
   trace_back(knowledge, visits, upper, lower)
 }
 
-// Lists, for each item, those that an answer says it beats or ties.
-fn list_successors(knowledge: Knowledge) -> List<List<Id>> {
-  claim lists_steps(knowledge, result)
-
-  var successors = List.filled(knowledge.size(), List<Id>())
-  for at, link in knowledge.links {
-    invariant every from in 0..knowledge.size() {
-      every to in successors[from] { is_step(knowledge, from, to) }
-    }
-
-    invariant every done in knowledge.links[..at] {
-      successors[done.upper].has(done.lower)
-        and (not done.is_tie or successors[done.lower].has(done.upper))
-    }
-
-    successors[link.upper].push(link.lower)
-    if link.is_tie { successors[link.lower].push(link.upper) }
-  }
-
-  successors
-}
-
-// Visits every item that answers lead to from `start`, nearest first.
-fn search(knowledge: Knowledge, start: Id) -> List<Visit?> {
-  require start < knowledge.size()
+// Visits the items that answers lead to from `start`, nearest first, until it reaches `end`.
+fn search(knowledge: Knowledge, start: Id, end: Id) -> List<Visit?> {
+  require start < knowledge.size(), end < knowledge.size()
   claim is_tree(knowledge, result, start)
-  claim every id in 0..result.size { is_explored(knowledge, result, id) }
+  claim is_explored_until(knowledge, result, end)
 
-  successors = list_successors(knowledge)
   var visits = List<Visit?>.filled(knowledge.size(), none), queue: List<Id> = [start]
   visits[start] = Visit { distance: 0, previous: start }
   for at in 0..knowledge.size() {
@@ -69,10 +46,11 @@ fn search(knowledge: Knowledge, start: Id) -> List<Visit?> {
       every id in queue { is_within(visits, id, distance_of(visits, queue[at]) + 1) }
     }
 
+    if visits[end] is not none { break }
     previous = queue.get(at) else break
     Visit { distance, .. } = visits[previous] else panic("an item is visited as it's queued")
     visit = Visit { distance: distance + 1, previous }
-    queue.extend(visit_new(edit visits, successors[previous], visit))
+    queue.extend(visit_new(edit visits, knowledge.successors[previous], visit))
   }
 
   visits

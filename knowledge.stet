@@ -27,9 +27,19 @@ pub fn Link.verdict(self) -> Verdict {
   if @is_tie { :ties } else { :beats }
 }
 
-// An item's row has the items that it's known to beat or tie, including itself.
-pub type Knowledge { rows: List<BitSet>, pub readonly links: List<Link> }
+pub type Knowledge {
+  // An item's row has the items that it's known to beat or tie, including itself.
+  rows: List<BitSet>,
+  pub readonly links: List<Link>,
+  // For each item, those that an answer says it beats or ties, so that no call has to search
+  // `links`.
+  pub readonly successors: List<List<Id>>,
+}
   claim is_closed(@rows)
+  claim @successors.size == @rows.size
+  claim every from: Id, to: Id {
+    is_step(@links, from, to) == (from < @successors.size and @successors[from].has(to))
+  }
   // Every answer that was accepted is still known, just as it was given.
   claim every link in @links { knows(@rows, link) }
   // Nothing is made up: what's known is true of every ranking that fits the answers.
@@ -37,7 +47,7 @@ pub type Knowledge { rows: List<BitSet>, pub readonly links: List<Link> }
     if places.size >= @rows.size and fits_all(places, @links) { is_true_of(@rows, places) }
   }
 
-pub fn Knowledge.new() -> Knowledge { Knowledge { rows: [], links: [] } }
+pub fn Knowledge.new() -> Knowledge { Knowledge { rows: [], links: [], successors: [] } }
 
 pub fn Knowledge.size(self) -> Size { @rows.size }
 
@@ -52,6 +62,7 @@ pub fn Knowledge.add_item(edit self) -> Id {
   var row = BitSet.new()
   row.add(id)
   @rows.push(row)
+  @successors.push([])
   id
 }
 
@@ -112,15 +123,17 @@ pub fn Knowledge.learn(edit self, link: Link) -> ignorable BitSet {
   }
 
   var affected = BitSet.new()
-  if @is_known(link.upper, link.lower) {
-    // It adds nothing, but it may be the shortest way to explain a refusal.
-    _ = @links.push_unique(link)
+  if not @is_known(link.upper, link.lower) {
+    connect(edit @rows, link.upper, link.lower, edit affected)
+    if link.is_tie { connect(edit @rows, link.lower, link.upper, edit affected) }
+  } else if @successors[link.upper].has(link.lower) {
     return affected
   }
 
-  connect(edit @rows, link.upper, link.lower, edit affected)
-  if link.is_tie { connect(edit @rows, link.lower, link.upper, edit affected) }
+  // Even an answer that adds nothing may be the shortest way to explain a refusal.
   @links.push(link)
+  @successors[link.upper].push(link.lower)
+  if link.is_tie { @successors[link.lower].push(link.upper) }
   affected
 }
 
@@ -189,9 +202,16 @@ spec fn affected_all(before: [BitSet], after: [BitSet], affected: BitSet) -> Boo
   }
 }
 
+// Whether an answer says that one item beats or ties the other.
+pub spec fn is_step(links: [Link], from: Id, to: Id) -> Bool {
+  links.has(Link { upper: from, lower: to, is_tie: false })
+    or links.has(Link { upper: from, lower: to, is_tie: true })
+    or links.has(Link { upper: to, lower: from, is_tie: true })
+}
+
 // An answer that's given again is kept once.
 pub spec fn with_link(links: [Link], link: Link) -> [Link] {
-  if links.has(link) { links } else { links + [link] }
+  if is_step(links, link.upper, link.lower) { links } else { links + [link] }
 }
 
 // Whether this very answer was recorded, whichever way round it was put.

@@ -1,16 +1,6 @@
 // What the search keeps true, and why that makes its chain a shortest one.
 part of chains
 
-spec fn is_step(knowledge: Knowledge, from: Id, to: Id) -> Bool {
-  knowledge.was_told(from, :beats, to) or knowledge.was_told(from, :ties, to)
-}
-
-spec fn lists_steps(knowledge: Knowledge, successors: [List<Id>]) -> Bool {
-  successors.size == knowledge.size() and every from: Id, to: Id {
-    is_step(knowledge, from, to) == (from < successors.size and successors[from].has(to))
-  }
-}
-
 spec fn is_visited(visits: [Visit?], id: Id) -> Bool { id < visits.size and visits[id] is not none }
 
 spec fn unvisited(visits: [Visit?]) -> Int { visits.count(visit => visit is none) }
@@ -27,7 +17,7 @@ spec fn is_within(visits: [Visit?], id: Id, distance: Int) -> Bool {
 spec fn is_tree(knowledge: Knowledge, visits: [Visit?], start: Id) -> Bool {
   visits.size == knowledge.size() and is_within(visits, start, 0) and every id in 0..visits.size {
     if id != start and visits[id] is some(visit) {
-      is_step(knowledge, visit.previous, id)
+      is_step(knowledge.links, visit.previous, id)
         and is_visited(visits, visit.previous)
         and visit.distance == distance_of(visits, visit.previous) + 1
     }
@@ -46,22 +36,30 @@ spec fn is_queue(visits: [Visit?], queue: [Id]) -> Bool {
 // If an item was visited, then each one that it leads to is at most one answer further.
 spec fn is_explored(knowledge: Knowledge, visits: [Visit?], id: Id) -> Bool {
   every to: Id {
-    if is_visited(visits, id) and is_step(knowledge, id, to) {
+    if is_visited(visits, id) and is_step(knowledge.links, id, to) {
       is_within(visits, to, distance_of(visits, id) + 1)
     }
+  }
+}
+
+// Each item was explored, unless going on from it couldn't have reached `end` any sooner.
+spec fn is_explored_until(knowledge: Knowledge, visits: [Visit?], end: Id) -> Bool {
+  every id in 0..visits.size {
+    is_explored(knowledge, visits, id) or is_within(visits, end, distance_of(visits, id) + 1)
   }
 }
 
 // If `lower` weren't visited, an outcome could put it before all that were, including `upper`.
 proof fn known_is_visited(knowledge: Knowledge, visits: [Visit?], upper: Id, lower: Id) {
   require is_tree(knowledge, visits, upper), knowledge.is_at_least(upper, lower)
-  require every id in 0..visits.size { is_explored(knowledge, visits, id) }
+  require is_explored_until(knowledge, visits, lower)
   claim is_visited(visits, lower)
 
+  if is_visited(visits, lower) { return }
   is_last = visits.map(visit => visit is not none)
   prove every link in knowledge.links {
-    is_step(knowledge, link.upper, link.lower)
-      and (not link.is_tie or is_step(knowledge, link.lower, link.upper))
+    is_step(knowledge.links, link.upper, link.lower)
+      and (not link.is_tie or is_step(knowledge.links, link.lower, link.upper))
   }
 
   outcome_fits(knowledge, is_last)
@@ -73,14 +71,15 @@ proof fn chain_is_no_shorter(
   chain: [Link],
   upper: Id,
   lower: Id,
+  end: Id,
 ) {
   require is_within(visits, upper, 0), is_chain(knowledge, chain, upper, lower)
-  require every id in 0..visits.size { is_explored(knowledge, visits, id) }
+  require is_explored_until(knowledge, visits, end)
   decreases chain.size
-  claim is_within(visits, lower, chain.size)
+  claim is_within(visits, lower, chain.size) or is_within(visits, end, chain.size)
 
   last = chain[chain.size - 1]
   if chain.size > 1 {
-    chain_is_no_shorter(knowledge, visits, chain[..chain.size - 1], upper, last.upper)
+    chain_is_no_shorter(knowledge, visits, chain[..chain.size - 1], upper, last.upper, end)
   }
 }

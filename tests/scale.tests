@@ -16,6 +16,6 @@ fn compared(item_count: Size, reach: Size) -> Ranking<Int> {
 // It would run out of time if each answer searches those before it.
 test "every pair of 700 items is answered, and restored" {
   snapshot = compared(700, 700).snapshot()
-  expect snapshot.answers.size == 700 * 399 / 2
+  expect snapshot.answers.size == 700 * 699 / 2
   expect Ranking.restore(snapshot).snapshot() == snapshot
 }
