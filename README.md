@@ -96,6 +96,8 @@ to some thousands of items, and not millions.
   the same answers and verdicts, and the same questions asked. An edited one, if it's accepted, gives
   just the items, answers and questions that it lists. So all of the above holds across a restart, and
   undoing an answer doesn't get a question asked twice.
+- **No panics.** None of the calls in the table panics, short of running out of memory, whatever a
+  snapshot holds.
 
 terms.stet defines the words that these claims use, and laws.stet has those about several calls.
 
@@ -107,9 +109,6 @@ terms.stet defines the words that these claims use, and laws.stet has those abou
 - A snapshot from before the `asked` field only holds the questions that were unanswered, so an undo
   may get one of the others asked again.
 - An undo takes back the verdicts that rested on that answer, so a settled item may be pending again.
-- `ask`, `answer`, `remove`, `put_back`, `open_questions`, `order`, `pending`, `ranks`, `bounds` and
-  `snapshot` are proved not to panic, short of running out of memory. For the other calls, the proofs
-  cover those that return or fail.
 
 ### What's only tested
 

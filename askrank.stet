@@ -96,6 +96,7 @@ pub type Ranking<K: Key + Copy + Owned> {
   claim every pub method except [ask] { @has_same_questions(old self) }
 
 pub fn Ranking.new() -> Ranking<K> {
+  claim never panics
   claim every key: K { not result.has(key) }
   claim every a: K, b: K { not result.was_asked(a, b) }
   claim every a: K, said: Verdict, b: K { not result.was_answered(a, said, b) }
@@ -106,6 +107,7 @@ pub fn Ranking.new() -> Ranking<K> {
 
 // Adds an item, which is pending until it's known against every settled one.
 pub fn Ranking.add(edit self, take key: K) fails Refusal<K> {
+  claim never panics
   claim fails == old @ids.has(key)
   claim if succeeds { @has(key) } else { identical(self, old self) }
   claim every other: K { other == key or @has(other) == (old self).has(other) }
@@ -143,6 +145,7 @@ pub fn Ranking.put_back(edit self, key: K) -> Bool {
 
 // Whether an item is in the ranking, either settled or pending.
 pub fn Ranking.has(self, key: K) -> Bool {
+  claim never panics
   claim Int(result) == Int(@is_settled(key)) + Int(@is_pending(key))
 
   @present_id(key) is not none
@@ -248,6 +251,7 @@ pub fn Ranking.answer(edit self, first: K, verdict: Verdict, second: K) fails Re
 
 // Returns how the first item compares with the second, if that follows from the answers so far.
 pub fn Ranking.verdict(self, first: K, second: K) -> Verdict? {
+  claim never panics
   claim every said: Verdict {
     if @was_answered(first, said, second) { result == said }
   }
@@ -300,6 +304,7 @@ pub fn Ranking.pending(self) -> List<K> {
 
 // Whether every item has settled.
 pub fn Ranking.is_complete(self) -> Bool {
+  claim never panics
   claim result == every key: K { not @is_pending(key) }
 
   prove every id in @board.pending { @is_pending(@keys[id]) }

@@ -97,7 +97,11 @@ pub fn Knowledge.contradicts(self, link: Link) -> Bool {
 pub fn Knowledge.longest_run(self, ids: [Id]) -> List<Id> {
   var sizes = List.filled(ids.size, 1)  // Of the longest run that starts at each position.
   for at in reverse 0..ids.size {
+    invariant every size in sizes { 1 <= size <= 1 + ids.size - at }
+
     for later in at + 1..ids.size {
+      invariant every i, size in sizes { 1 <= size <= ids.size - at + Int(i == at) }
+
       if sizes[later] >= sizes[at] and @is_at_least(ids[at], ids[later]) {
         sizes[at] = sizes[later] + 1
       }
@@ -107,7 +111,7 @@ pub fn Knowledge.longest_run(self, ids: [Id]) -> List<Id> {
   longest = sizes.max() else return []
   var run = List<Id>()
   for at, id in ids {
-    if sizes[at] == longest - run.size and @is_at_least(run.last() else id, id) { run.push(id) }
+    if run.size + sizes[at] == longest and @is_at_least(run.last() else id, id) { run.push(id) }
   }
 
   run

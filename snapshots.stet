@@ -31,6 +31,7 @@ pub fn Ranking.snapshot(self) -> Snapshot<K> {
 // struck from it, the questions which that answer had closed are open again, and as many of the
 // settled items as can stay settled do.
 pub fn Ranking.restore(snapshot: Snapshot<K>) -> Ranking<K> fails Refusal<K> {
+  claim never panics
   claim if snapshot.makes_sense() { succeeds }
   claim if succeeds { result.matches(snapshot) }
   claim if succeeds and result.are_all_known(snapshot.settled) {
