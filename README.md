@@ -52,8 +52,10 @@ can be anything that a Map's can.
 | `remove(key)`, `put_back(key)` | Take an item out and return it. Answers about it still count while it's out, even late ones. |
 | `snapshot()`, `Ranking.restore(snapshot)` | Turn a ranking into plain data, which `json` and `bytes` can write, and back. |
 
-To undo a mistaken answer, strike it from a snapshot's `answers` and restore that. Any question
-that it had closed, including its own, is then in `open_questions` again, and `ask` won't repeat it.
+To undo a mistaken answer, strike it from a snapshot's `answers` and restore that. Look for it by its
+two items, in either order, since the snapshot may have turned it around: "a loses to b" is kept as
+"b beats a". Any question that it had closed, including its own, is then in `open_questions` again,
+and `ask` won't repeat it.
 
 ## How many questions it asks
 

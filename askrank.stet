@@ -35,6 +35,7 @@ pub data Snapshot<K: Owned> {
   items: List<K>,  // Every key that was added. One that's in neither list below has been removed.
   settled: List<K>,
   pending: List<K>,
+  // At most one for each pair, which may be the other way round from how it was given.
   answers: List<Answer<K>>,
   unanswered: List<Question<K>>,
   // Every question that was asked, oldest first. Snapshots from before this field don't have it.

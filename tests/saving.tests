@@ -53,6 +53,20 @@ test "if a mistaken answer is struck from a snapshot, what rested on it is pendi
   expect Ranking.restore(snapshot).pending() == ["cove", "dune"]
 }
 
+test "an answer is undone by its two items, whichever way round it was given" {
+  var ranking = under_way()
+  (first, second) = each(("dune", "ash"), ("ash", "dune"))
+  ranking.answer(first, each(askrank.Verdict.all), second)
+
+  var snapshot = ranking.snapshot()
+  snapshot.answers.retain(answer => {
+    (answer.first, answer.second) != (first, second)
+      and (answer.first, answer.second) != (second, first)
+  })
+
+  expect Ranking.restore(snapshot).snapshot() == under_way().snapshot()
+}
+
 test "undoing an answer reopens the questions that it closed, and none is asked again" {
   var ranking = Ranking<Text>.new()
   for key in ["a", "b", "c"] { ranking.add(key) }
