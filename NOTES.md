@@ -10,6 +10,12 @@
 - **May a question be asked again once its answer is struck?** Here it may not. Each question that the
   answer had closed is in `open_questions` again, so a caller who only uses `ask` has to look there
   after an undo. A snapshot that has no `asked` list only remembers its unanswered questions.
+- **May a question be asked again once its item is put back?** Here it may not, though the caller may
+  have canceled it when the item left. It's in `open_questions` again, and until it's answered it can
+  hold up other items too. The alternative is for `ask` to return a reopened question a second time.
+- **Is it the same question if it only differs by items that tie?** Here it is only while the first is
+  open. If X was asked about B, and B leaves, X may be asked about an A that ties with B, though a late
+  answer about B would do. The alternative is to wait for an answer about an item that has left.
 
 ## Rules that must always hold
 1. The settled order agrees with every answer that was accepted.
@@ -26,8 +32,7 @@
   while others are pending.
 - Pending items get their turns in a shuffled order, which is the same for the same calls. Those that
   an undo has unsettled go first.
-- A question closes when its answer follows from others, or when one of its items is removed. If the
-  item is put back, the question is in `open_questions` again, and `ask` doesn't repeat it.
+- A question closes when its answer follows from others, or when one of its items is removed.
 - A question isn't asked while another is open that only differs from it by items that tie.
 - An answer that was already known is accepted. It's kept once, and may appear in a later chain.
 - An answer that compares an item with itself is refused, even if it says that they tie.

@@ -57,6 +57,9 @@ two items, in either order, since the snapshot may have turned it around: "a los
 "b beats a". Any question that it had closed, including its own, is then in `open_questions` again,
 and `ask` won't repeat it.
 
+**If `ask` returns nothing and items are still pending, it's waiting for `open_questions`.** After an
+undo or a `put_back`, those can include questions that no judge has any more, so hand them out again.
+
 ## How many questions it asks
 
 Each pending item does a binary search of the settled order. `ask` holds back questions that would
@@ -69,8 +72,8 @@ have more judges than questions. These figures are from bench/main.stet, on shuf
 | 1,000 | 8,530 | 8,590 | 8,922 in 31 rounds | 7 µs | 30 ms |
 | 10,000 | 118,459 | 118,986 | 121,513 in 48 rounds | 0.3 ms | 15 s |
 
-It keeps a bit for each pair of items that were ever added, which is 13 MB for 10,000. So it suits up
-to some thousands of items, and not millions.
+Besides the answers and questions, it keeps a bit for each pair of items that were ever added, which is
+13 MB for 10,000. So it suits up to some thousands of items, and not millions.
 
 ## What's proved
 
@@ -123,4 +126,5 @@ Most of these are tested against a model that lists every possible ranking of fi
 - That a restart keeps those orders and the pending items' turns, that a snapshot which makes no sense
   is refused, and that snapshots read back from JSON and bytes, including older ones.
 - That an undo leaves as many items settled as it can.
+- That calls stay quick when nearly every pair has been answered.
 - Which refusal a bad key gets, and how each refusal reads.
