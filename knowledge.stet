@@ -100,8 +100,6 @@ pub fn Knowledge.longest_run(self, ids: [Id]) -> List<Id> {
     invariant every size in sizes { 1 <= size <= 1 + ids.size - at }
 
     for later in at + 1..ids.size {
-      invariant every i, size in sizes { 1 <= size <= ids.size - at + Int(i == at) }
-
       if sizes[later] >= sizes[at] and @is_at_least(ids[at], ids[later]) {
         sizes[at] = sizes[later] + 1
       }
