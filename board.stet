@@ -213,6 +213,17 @@ pub fn Board.tiers(self) -> List<List<Id>> {
       every other in tier { @knowledge.is_at_least(other, id) }
     }
 
+    // The last tier's first item stands for all of it, and comes between this one and earlier
+    // tiers.
+    prove if tiers.last() is some(last) {
+      @knowledge.is_at_least(last[0], id) and every i, tier in tiers {
+        every other in tier {
+          @knowledge.is_at_least(other, last[0])
+            and @knowledge.is_at_least(last[0], other) == (i == tiers.size - 1)
+        }
+      }
+    }
+
     prove if tiers.last() is some(last) {
       every i, tier in tiers {
         every other in tier {
