@@ -42,6 +42,8 @@ pub data Snapshot<K: Owned> {
   asked: List<Question<K>> = [],
 }
 
+pub Question<K: Owned + Json> is Json
+pub Question<K: Owned + Bytes<For>> is Bytes
 pub Answer<K: Owned + Json> is Json
 pub Answer<K: Owned + Bytes<For>> is Bytes
 pub Snapshot<K: Owned + Json> is Json

@@ -47,6 +47,13 @@ test "the first version's bytes are still read" {
   expect Ranking.restore(snapshot).snapshot() == under_way().snapshot()
 }
 
+test "a question is written and read by itself" (question: Question<Text>) {
+  expect json.decode<Question<Text>>(json.encode(question)) == question
+  expect bytes.try_decode<Question<Text>>(bytes.encode(question)) == question
+}
+
+expect json.encode(Question<Int> { first: 1, second: 2 }) == `{"first":1,"second":2}`
+
 test "if a mistaken answer is struck from a snapshot, what rested on it is pending again" {
   var snapshot = under_way().snapshot()
   snapshot.answers.retain(answer => answer.second != "cove")
