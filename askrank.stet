@@ -40,6 +40,7 @@ pub data Snapshot<K: Owned> {
   unanswered: List<Question<K>>,
   // Every question that was asked, oldest first. Snapshots from before this field don't have it.
   asked: List<Question<K>> = [],
+  places: Size? = none,
 }
 
 pub Question<K: Owned + Json> is Json
@@ -153,6 +154,16 @@ pub fn Ranking.has(self, key: K) -> Bool {
 
   @present_id(key) is not none
 }
+
+// Says how many of the top places matter, or with none, that they all do. It loses no answer, so it
+// can be changed at any time.
+pub fn Ranking.set_places(edit self, places: Size?) { @board.set_places(places) }
+
+// Returns how many places matter, or none if no number is set.
+pub fn Ranking.places(self) -> Size? { @board.places() }
+
+// Returns the items whose best rank is within the places, in the order that they were added.
+pub fn Ranking.in_running(self) -> List<K> { @keys_of(@board.in_running()) }
 
 // Returns up to `limit` questions that have never been asked, and whose answers aren't known. A
 // pending item gets one question at a time, so call this again after answers come in.

@@ -222,3 +222,33 @@ test "items that tie share a rank" {
   tell(edit ranking, "a>b b=c c>d")
   expect "abcd".char_list().map(letter => ranking.ranks(letter)?.worst else 0) == [1, 2, 2, 4]
 }
+
+fn letters(items: [Char]) -> Text { items.map(letter => "{letter}").join("") }
+
+test "an item is in the running unless its best rank is beyond the places" {
+  var ranking = ranking_of("dcbax")
+  tell(edit ranking, "a>b b=c c>d")
+  expect ranking.places() is none and letters(ranking.in_running()) == "dcbax"
+  for (places, running) in [(0, ""), (1, "ax"), (2, "cbax"), (3, "cbax"), (4, "dcbax")] {
+    ranking.set_places(places)
+    expect ranking.places() == places and letters(ranking.in_running()) == running
+  }
+}
+
+test "an item is back in the running while a better one is removed" {
+  var ranking = ranking_of("abcd")
+  ranking.set_places(2)
+  tell(edit ranking, "c>d a>b b>c")
+  ranking.remove('b')
+  expect letters(ranking.in_running()) == "ac"
+  expect ranking.put_back('b') and letters(ranking.in_running()) == "ab"
+}
+
+test "a tie puts each item ahead of those that the other beat" {
+  var ranking = ranking_of("abxy")
+  ranking.set_places(2)
+  tell(edit ranking, "a>x b>y")
+  expect letters(ranking.in_running()) == "abxy"
+  tell(edit ranking, "a=b")
+  expect letters(ranking.in_running()) == "ab"
+}

@@ -1,9 +1,10 @@
-// Which items have settled into the order, and which are still pending.
+// Which items have settled into the order, which are still pending, and which are in the running.
 //
 // A pending item's bounds aren't stored. They're looked up in what's known, so they can't go stale
 // when other items settle or leave.
 import bitset { BitSet }
 import splitmix
+import ./cutoff { Cutoff }
 import ./knowledge { Id, Knowledge, Link, with_link }
 
 pub type Board {
@@ -11,6 +12,7 @@ pub type Board {
   pub readonly settled: List<Id>,  // The best comes first, and items that tie are side by side.
   pub readonly pending: List<Id>,  // In the order that they get their turns.
   present: BitSet,                 // The items in those two lists. Any other has been removed.
+  cutoff: Cutoff?,                 // It's none unless a number of places is set.
 }
   claim is_in_order(@knowledge, @settled)
   // No item is lost, or is in two places.
@@ -27,10 +29,28 @@ pub type Board {
   }
 
 pub fn Board.new() -> Board {
-  Board { knowledge: Knowledge.new(), settled: [], pending: [], present: BitSet.new() }
+  Board {
+    knowledge: Knowledge.new(),
+    settled: [],
+    pending: [],
+    present: BitSet.new(),
+    cutoff: none,
+  }
 }
 
 pub fn Board.has(self, id: Id) -> Bool { @present.has(id) }
+
+pub fn Board.places(self) -> Size? { @cutoff?.places }
+
+pub fn Board.set_places(edit self, places: Size?) {
+  @cutoff = places.map(count => Cutoff.of(count, @knowledge, @present))
+}
+
+pub fn Board.is_in_running(self, id: Id) -> Bool {
+  @present.has(id) and if @cutoff is some(cutoff) { cutoff.admits(id) } else { true }
+}
+
+pub fn Board.in_running(self) -> List<Id> { @present.list().filter(id => @is_in_running(id)) }
 
 // Numbers a new item, which isn't on the board until it enters.
 pub fn Board.register(edit self) -> Id {
@@ -44,6 +64,7 @@ pub fn Board.register(edit self) -> Id {
 
   claim every id: Id { @has(id) == (old self).has(id) }
 
+  if edit @cutoff is some(cutoff) { cutoff.add_item() }
   @knowledge.add_item()
 }
 
@@ -59,6 +80,7 @@ pub fn Board.enter_at(edit self, id: Id, turn: Size) {
   claim if can_settle(@knowledge, old @settled, id) { @pending == old @pending }
   claim identical(@knowledge, old @knowledge)
 
+  if edit @cutoff is some(cutoff) { cutoff.count_item(@knowledge, id, 1) }
   @present.add(id)
   if not settle(@knowledge, edit @settled, id) { @pending.insert(turn, id) }
 }
@@ -75,9 +97,11 @@ pub fn Board.entry_order(self, ids: [Id]) -> List<Id> {
 
 // What's known of the item is kept, since other items' bounds may rest on it.
 pub fn Board.remove(edit self, id: Id) {
+  require @has(id)
   claim every other: Id { @has(other) == (other != id and (old self).has(other)) }
   claim identical(@knowledge, old @knowledge)
 
+  if edit @cutoff is some(cutoff) { cutoff.count_item(@knowledge, id, -1) }
   @present.remove(id)
   @settled.retain(other => other != id)
   @pending.retain(other => other != id)
@@ -91,6 +115,7 @@ pub fn Board.learn(edit self, link: Link) {
   claim @knowledge.links == with_link(old @knowledge.links, link)
   claim every id: Id { @has(id) == (old self).has(id) }
 
+  if edit @cutoff is some(cutoff) { cutoff.count_answer(@knowledge, @present, link) }
   affected = @knowledge.learn(link)
   @pending = settle_all(@knowledge, edit @settled, @pending, affected)
 }

@@ -27,6 +27,9 @@ pub fn Link.verdict(self) -> Verdict {
   if @is_tie { :ties } else { :beats }
 }
 
+// A tie can be followed either way.
+pub fn Link.reversed(self) -> Link { Link { upper: @lower, lower: @upper, is_tie: @is_tie } }
+
 pub type Knowledge {
   // An item's row has the items that it's known to beat or tie, including itself.
   rows: List<BitSet>,

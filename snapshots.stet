@@ -23,6 +23,7 @@ pub fn Ranking.snapshot(self) -> Snapshot<K> {
     answers: @board.knowledge.links.map(link => @answer_of(link)),
     unanswered: @questions.unanswered.map(pair => @question_of(pair)),
     asked: @questions.asked.map(pair => @question_of(pair)),
+    places: @places(),
   }
 }
 
@@ -45,6 +46,7 @@ pub fn Ranking.restore(snapshot: Snapshot<K>) -> Ranking<K> fails Refusal<K> {
   ranking.enter_all(settled)
   ranking.enter_all(snapshot.pending)
   ranking.set_asked(snapshot.asked + snapshot.unanswered)
+  ranking.set_places(snapshot.places)
   ranking
 }
 

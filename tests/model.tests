@@ -30,6 +30,7 @@ type Model {
   present: List<Int> = [],
   accepted: List<Answer<Int>> = [],
   asked: List<Question<Int>> = [],
+  places: Size? = none,
 }
 
 // The verdict that every world agrees on, if there is one.
@@ -42,6 +43,12 @@ fn Model.ranks(self, item: Int) -> Ranks? {
   if not @present.has(item) { return none }
   ranks = @worlds.map(world => 1 + @present.count(other => world[other] < world[item]))
   Ranks { best: try ranks.min(), worst: try ranks.max() }
+}
+
+fn Model.is_in_running(self, item: Int) -> Bool {
+  ranks = @ranks(item) else return false
+  places = @places else return true
+  ranks.best <= places
 }
 
 fn Model.open_questions(self) -> List<Question<Int>> {
@@ -75,11 +82,14 @@ fn turned(answer: Answer<Int>) -> Answer<Int> {
 
 type Item = Int where 0 <= it < item_count
 
+type Places = Int where 0 <= it <= item_count + 1
+
 type Step =
   | add(Item)
   | remove(Item)
   | put_back(Item)
   | ask(Item, Item)  // Its limit and its crowding.
+  | set_places(Places?)
   | restart
   | undo(u8)  // Strikes an answer from a snapshot, and restores that.
   | volunteer(Item, Verdict, Item)
@@ -107,6 +117,10 @@ fn Trial.run(edit self, step: Step) {
       if is_out { @model.present.push(item) }
     }
     :ask(limit, crowding) => @ask(limit, crowding)
+    :set_places(places) => {
+      @ranking.set_places(places)
+      @model.places = places
+    }
     :restart => {
       snapshot = @ranking.snapshot()
       @ranking = Ranking.restore(snapshot)
@@ -124,6 +138,7 @@ fn Trial.run(edit self, step: Step) {
   expect step is :undo(_) or not settled_before.any(item => @ranking.pending().has(item))
   @check_order()
   @check_items()
+  @check_places()
   @check_history()
   expect @ranking.open_questions() == @model.open_questions()
 }
@@ -240,6 +255,11 @@ fn Trial.check_items(self) {
   }
 }
 
+fn Trial.check_places(self) {
+  expect @ranking.places() == @model.places
+  expect @ranking.in_running() == @model.added.filter(item => @model.is_in_running(item))
+}
+
 // It has each accepted answer once, each question that was asked, and no others.
 fn Trial.check_history(self) {
   Snapshot { answers, asked, unanswered, .. } = @ranking.snapshot()
@@ -275,12 +295,13 @@ test "any steps give the model's results" (steps: List<Step>) {
 // Generated lists are mostly short, and seldom leave a question out while items come and go.
 test "long sessions give the model's results" {
   set_time_limit(120s)
+  sets_places = each(false, true)
   for seed in 0..300 {
     var rng = random.new(u64(seed)), trial = Trial {}
     for _ in 0..40 {
       (item, other) = (Item(rng.below(item_count)), Item(rng.below(item_count)))
       verdict = Verdict.all[rng.below(3)]
-      trial.run(match rng.below(14) {
+      trial.run(match rng.below(if sets_places { 16 } else { 14 }) {
         0..=2 => :add(item)
         3 => :remove(item)
         4..=5 => :put_back(item)
@@ -288,7 +309,8 @@ test "long sessions give the model's results" {
         9 => :volunteer(item, verdict, other)
         10 => :restart
         11 => :undo(u8(item))
-        else => :reply(u8(item), verdict)
+        12..=13 => :reply(u8(item), verdict)
+        else => :set_places(Places.of(rng.below(6) - 1))
       })
     }
 

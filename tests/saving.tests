@@ -26,13 +26,19 @@ const first_bytes = "85f6096c28c667f5b183e6654361736845626972636844636f766544647
   + "a203257fd68bc090456269726368c01e0a4361736844636f7665c01e0a45626972636863436173684562697263"
   + "6844636f7665a102257fc0904562697263684464756e65614464756e65"
 
+// The second version didn't write `places`.
+const second_bytes =
+  "86f6095c206c28c667f5b183e6654361736845626972636844636f76654464756e65446563686f"
+    + "a102257fc0904562697263684464756e65a203257fd68bc090456269726368c01e0a4361736844636f7665c01e"
+    + "0a456269726368634361736845626972636844636f7665a102257fc0904562697263684464756e65614464756e65"
+
 const latest_json = first_json.trim_suffix(`}`) + `,"asked":[{"first":"dune","second":"birch"}]}`
 
 test "a ranking that's read back from JSON doesn't ask its open question again" {
   expect json.encode(under_way().snapshot()) == latest_json
   var ranking = Ranking.restore(json.decode<Snapshot<Text>>(each(first_json, latest_json)))
   expect ranking.order() == under_way().order() and not ranking.has("echo")
-  expect ranking.ask() == []
+  expect ranking.ask() == [] and ranking.places() is none
   expect ranking.open_questions() == [Question<Text> { first: "dune", second: "birch" }]
 }
 
@@ -41,8 +47,19 @@ test "a snapshot reads back from bytes" {
   expect bytes.try_decode<Snapshot<Text>>(bytes.encode(snapshot)) == snapshot
 }
 
-test "the first version's bytes are still read" {
-  saved = codec.from_hex(first_bytes) else panic("it's hex")
+test "a snapshot keeps the number of places, in each form" {
+  var ranking = under_way()
+  ranking.set_places(each(0, 2, Size.largest()))
+  snapshot = ranking.snapshot()
+  expect json.decode<Snapshot<Text>>(json.encode(snapshot)) == snapshot
+  expect bytes.try_decode<Snapshot<Text>>(bytes.encode(snapshot)) == snapshot
+  expect Ranking.restore(snapshot).places() == ranking.places()
+}
+
+expect json.try_decode<Snapshot<Text>>(latest_json.trim_suffix(`}`) + `,"places":-1}`) is none
+
+test "earlier versions' bytes are still read" {
+  saved = codec.from_hex(each(first_bytes, second_bytes)) else panic("it's hex")
   snapshot = bytes.try_decode<Snapshot<Text>>(saved) else panic("it wasn't read")
   expect Ranking.restore(snapshot).snapshot() == under_way().snapshot()
 }
