@@ -165,8 +165,9 @@ pub fn Ranking.places(self) -> Size? { @board.places() }
 // Returns the items whose best rank is within the places, in the order that they were added.
 pub fn Ranking.in_running(self) -> List<K> { @keys_of(@board.in_running()) }
 
-// Returns up to `limit` questions that have never been asked, and whose answers aren't known. A
-// pending item gets one question at a time, so call this again after answers come in.
+// Returns up to `limit` questions that have never been asked, and whose answers aren't known, about
+// items in the running. A pending item gets one question at a time, so call this again after
+// answers come in.
 //
 // It holds back questions that would probably be wasted. An item that may still go either side of n
 // settled ones isn't asked about one that already has n + `crowding` questions out. Raise
@@ -205,8 +206,9 @@ pub fn Ranking.ask(edit self, limit: Size = no_limit, crowding: Size = 4) -> Lis
   @questions.ask(@board, limit, crowding).map(pair => @question_of(pair))
 }
 
-// Returns the questions that have been asked and still need an answer, oldest first. If a question
-// is lost or its judge gives up, find it here, since `ask` won't return it again.
+// Returns the questions that have been asked and still need an answer, oldest first. One only does
+// while both its items are in the running. If a question is lost or its judge gives up, find it
+// here, since `ask` won't return it again.
 pub fn Ranking.open_questions(self) -> List<Question<K>> {
   claim never panics
   claim every first: K, second: K {
@@ -316,13 +318,13 @@ pub fn Ranking.pending(self) -> List<K> {
   @keys_of(@board.pending.sorted())
 }
 
-// Whether every item has settled.
+// Whether every item in the running has settled.
 pub fn Ranking.is_complete(self) -> Bool {
   claim never panics
   claim result == every key: K { not @is_pending(key) }
 
   prove every id in @board.pending { @is_pending(@keys[id]) }
-  @board.pending.is_empty()
+  @board.is_complete()
 }
 
 // Returns the best and worst rank that an item could take among all those now in the ranking, or

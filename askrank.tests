@@ -252,3 +252,25 @@ test "a tie puts each item ahead of those that the other beat" {
   tell(edit ranking, "a=b")
   expect letters(ranking.in_running()) == "ab"
 }
+
+test "a question is only open while both its items are in the running, and isn't asked again" {
+  var ranking = ranking_of("abcx")
+  tell(edit ranking, "a>b b>c")
+  expect ranking.ask() == questions_in("xb")
+  ranking.set_places(1)
+  expect ranking.open_questions() == [] and ranking.ask() == questions_in("xa")
+  ranking.set_places(each(some(Size(2)), none))
+  expect ranking.ask() == [] and ranking.open_questions() == questions_in("xb xa")
+}
+
+test "an item that could only be asked about those out of the running waits for another" {
+  var ranking = ranking_of("abxy")
+  ranking.set_places(2)
+  tell(edit ranking, "a>b y>b a>x")
+  expect spelled(ranking) == "a b" and letters(ranking.in_running()) == "axy"
+  expect ranking.ask() == questions_in("ya")
+  tell(edit ranking, "a>y")
+  expect ranking.ask() == questions_in("xy")
+  tell(edit ranking, "y>x")
+  expect ranking.is_complete() and ranking.pending() == ['x']
+}

@@ -52,6 +52,13 @@ pub fn Board.is_in_running(self, id: Id) -> Bool {
 
 pub fn Board.in_running(self) -> List<Id> { @present.list().filter(id => @is_in_running(id)) }
 
+pub fn Board.is_complete(self) -> Bool { not @pending.any(id => @is_in_running(id)) }
+
+// How many settled items are in the running. They come before all those that aren't.
+pub fn Board.settled_in_running(self) -> Size {
+  if @cutoff is none { @settled.size } else { @settled.partition_point(id => @is_in_running(id)) }
+}
+
 // Numbers a new item, which isn't on the board until it enters.
 pub fn Board.register(edit self) -> Id {
   claim result == old @knowledge.size() and @knowledge.size() == result + 1

@@ -10,6 +10,10 @@ pub data Pair { item: Id, pivot: Id }
 
 fn Pair.unordered(self) -> (Id, Id) { (min(@item, @pivot), max(@item, @pivot)) }
 
+fn Pair.is_in_running(self, board: Board) -> Bool {
+  board.is_in_running(@item) and board.is_in_running(@pivot)
+}
+
 pub type Questions {
   // Every pair that's been asked, oldest first. None is forgotten, since its answer may be needed
   // again when an item is put back or another answer is undone.
@@ -42,7 +46,7 @@ pub fn Questions.of(pairs: [Pair], knowledge: Knowledge) -> Questions {
   Questions { asked, unanswered }
 }
 
-// The unanswered pairs whose items are both on the board.
+// The unanswered pairs whose items are both in the running.
 pub fn Questions.open(self, board: Board) -> List<Pair> {
   claim if @is_valid(board.knowledge) {
     every pair: Pair {
@@ -54,10 +58,10 @@ pub fn Questions.open(self, board: Board) -> List<Pair> {
     filter_keeps_distinct(@asked, pair => not board.knowledge.is_known(pair.item, pair.pivot))
 
     // That gives `unanswered`, which is filtered in turn.
-    filter_keeps_distinct(@unanswered, pair => board.has(pair.item) and board.has(pair.pivot))
+    filter_keeps_distinct(@unanswered, pair => pair.is_in_running(board))
   }
 
-  @unanswered.filter(pair => board.has(pair.item) and board.has(pair.pivot))
+  @unanswered.filter(pair => pair.is_in_running(board))
 }
 
 // Returns up to `limit` new questions, for pending items that aren't waiting for an answer.
@@ -85,6 +89,7 @@ pub fn Questions.ask(edit self, board: Board, limit: Size, crowding: Size) -> Li
     crowds.increment(pair.pivot)
   }
 
+  pivot_count = board.settled_in_running()
   var chosen = List<Pair>()
   for at, item in board.pending {
     invariant open == @open(board) + chosen
@@ -98,7 +103,7 @@ pub fn Questions.ask(edit self, board: Board, limit: Size, crowding: Size) -> Li
     invariant chosen.size <= limit and are_distinct(chosen)
     invariant every pair in chosen { is_needed(board, pair) and open.has(pair) }
     invariant every pair in @unanswered {
-      if board.has(pair.item) and board.has(pair.pivot) { open.has(pair) }
+      if pair.is_in_running(board) { open.has(pair) }
     }
 
     invariant every pair in chosen {
@@ -106,9 +111,12 @@ pub fn Questions.ask(edit self, board: Board, limit: Size, crowding: Size) -> Li
     }
 
     if chosen.size >= limit { break }
-    if waiting.has(item) { continue }
+    if waiting.has(item) or not board.is_in_running(item) { continue }
     window = board.window(item)
-    pair = Pair { item, pivot: board.settled[(window.from + window.to) / 2] }
+
+    // It has lost to all that it could be asked about, so it waits for a better item to settle.
+    if window.from >= pivot_count { continue }
+    pair = Pair { item, pivot: board.settled[min((window.from + window.to) / 2, pivot_count - 1)] }
 
     // Only one item can settle in a gap at a time. If any number could search the same few gaps,
     // they'd all be asked about each one that got there first, which can take n²/2 questions.
@@ -120,7 +128,7 @@ pub fn Questions.ask(edit self, board: Board, limit: Size, crowding: Size) -> Li
     chosen.push(pair)
   }
 
-  proof filter_all(chosen, pair => board.has(pair.item) and board.has(pair.pivot))
+  proof filter_all(chosen, pair => pair.is_in_running(board))
   @asked.extend(chosen)
   @unanswered.extend(chosen)
   chosen
@@ -144,9 +152,7 @@ pub spec fn Questions.is_valid(self, knowledge: Knowledge) -> Bool {
 }
 
 pub spec fn is_needed(board: Board, pair: Pair) -> Bool {
-  board.has(pair.item)
-    and board.has(pair.pivot)
-    and not board.knowledge.is_known(pair.item, pair.pivot)
+  pair.is_in_running(board) and not board.knowledge.is_known(pair.item, pair.pivot)
 }
 
 // Whether a pair has this item, or one that ties with it.

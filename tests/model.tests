@@ -54,7 +54,7 @@ fn Model.is_in_running(self, item: Int) -> Bool {
 fn Model.open_questions(self) -> List<Question<Int>> {
   @asked.filter(question => {
     Question { first, second } = question
-    @present.has(first) and @present.has(second) and @follows(first, second) is none
+    @is_in_running(first) and @is_in_running(second) and @follows(first, second) is none
   })
 }
 
@@ -161,7 +161,7 @@ fn Trial.ask(edit self, limit: Size, crowding: Size) {
   expect questions.size <= limit
   for question in questions {
     Question { first, second } = question
-    expect @model.present.has(first) and @model.present.has(second)
+    expect @model.is_in_running(first) and @model.is_in_running(second)
     expect @model.follows(first, second) is none
     expect not @model.asked.has(question)
     expect not @model.asked.has(Question { first: second, second: first })
@@ -221,7 +221,8 @@ fn Trial.check_order(self) {
   order = @ranking.order()
   settled = order.flat_map(tier => tier)
   expect (settled + @ranking.pending()).sorted() == @model.present.sorted()
-  expect @ranking.is_complete() == (settled.size == @model.present.size)
+  expect @ranking.is_complete()
+    == @model.present.all(item => settled.has(item) or not @model.is_in_running(item))
   for items in order + [@ranking.pending()] {
     expect items == @model.added.filter(item => items.has(item))
   }
