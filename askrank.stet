@@ -310,6 +310,12 @@ pub fn Ranking.order(self) -> List<List<K>> {
   @board.tiers().map(tier => @keys_of(tier.sorted()))
 }
 
+// Returns the places that are decided so far, from rank 1 up to the first that isn't. They're
+// grouped as in `order`, and only hold items that are in the running.
+pub fn Ranking.winners(self) -> List<List<K>> {
+  @board.winners().map(tier => @keys_of(tier.sorted()))
+}
+
 // Returns the items that haven't settled, in the order that they were added.
 pub fn Ranking.pending(self) -> List<K> {
   claim never panics

@@ -275,6 +275,18 @@ pub fn Board.tiers(self) -> List<List<Id>> {
   tiers
 }
 
+// The first tiers, for as long as they're in the running and no pending item could join or pass
+// them.
+pub fn Board.winners(self) -> List<List<Id>> {
+  var tiers = @tiers()
+  tiers.truncate(tiers.partition_point(tier => @has_won(tier[0])))
+  tiers
+}
+
+fn Board.has_won(self, id: Id) -> Bool {
+  @is_in_running(id) and @pending.all(other => @knowledge.verdict(id, other) == :beats)
+}
+
 // Each item is known to beat or tie all that come after it.
 spec fn is_in_order(knowledge: Knowledge, ids: [Id]) -> Bool {
   every j in 0..ids.size {

@@ -51,6 +51,28 @@ fn Model.is_in_running(self, item: Int) -> Bool {
   ranks.best <= places
 }
 
+fn Model.winners(self) -> List<List<Int>> {
+  var winners = List<List<Int>>(), rank = 1
+  loop {
+    tier = @added.filter(
+      item => @is_in_running(item) and @ranks(item) == Ranks { best: rank, worst: rank }
+    )
+    if tier.is_empty() { return winners }
+    rank += tier.size
+    winners.push(tier)
+  }
+}
+
+// The items that rank within the places in one world, grouped by their rank.
+fn Model.prizes_in(self, world: World) -> List<List<Int>> {
+  items = @added.filter(item => @present.has(item))
+  List
+    .filled_by(@places else item_count, ahead => {
+      items.filter(item => items.count(other => world[other] < world[item]) == ahead)
+    })
+    .filter(tier => not tier.is_empty())
+}
+
 fn Model.open_questions(self) -> List<Question<Int>> {
   @asked.filter(question => {
     Question { first, second } = question
@@ -259,6 +281,11 @@ fn Trial.check_items(self) {
 fn Trial.check_places(self) {
   expect @ranking.places() == @model.places
   expect @ranking.in_running() == @model.added.filter(item => @model.is_in_running(item))
+  winners = @ranking.winners()
+  expect winners == @model.winners()
+  if @ranking.is_complete() {
+    expect @model.worlds.all(world => @model.prizes_in(world) == winners)
+  }
 }
 
 // It has each accepted answer once, each question that was asked, and no others.
