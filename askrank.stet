@@ -172,6 +172,8 @@ pub fn Ranking.in_running(self) -> List<K> { @keys_of(@board.in_running()) }
 // It holds back questions that would probably be wasted. An item that may still go either side of n
 // settled ones isn't asked about one that already has n + `crowding` questions out. Raise
 // `crowding` to keep more judges busy at the start, at the cost of more questions in all.
+// If the item hasn't beaten a settled one, n also counts the pending items that are out of the
+// running.
 pub fn Ranking.ask(edit self, limit: Size = no_limit, crowding: Size = 4) -> List<Question<K>> {
   claim never panics
   claim result.size <= limit

@@ -59,6 +59,10 @@ pub fn Board.settled_in_running(self) -> Size {
   if @cutoff is none { @settled.size } else { @settled.partition_point(id => @is_in_running(id)) }
 }
 
+pub fn Board.pending_out_of_running(self) -> Size {
+  if @cutoff is none { 0 } else { @pending.count(id => not @is_in_running(id)) }
+}
+
 // Numbers a new item, which isn't on the board until it enters.
 pub fn Board.register(edit self) -> Id {
   claim result == old @knowledge.size() and @knowledge.size() == result + 1

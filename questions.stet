@@ -90,6 +90,7 @@ pub fn Questions.ask(edit self, board: Board, limit: Size, crowding: Size) -> Li
   }
 
   pivot_count = board.settled_in_running()
+  left_behind = board.pending_out_of_running()
   var chosen = List<Pair>()
   for at, item in board.pending {
     invariant open == @open(board) + chosen
@@ -116,11 +117,16 @@ pub fn Questions.ask(edit self, board: Board, limit: Size, crowding: Size) -> Li
 
     // It has lost to all that it could be asked about, so it waits for a better item to settle.
     if window.from >= pivot_count { continue }
-    pair = Pair { item, pivot: board.settled[min((window.from + window.to) / 2, pivot_count - 1)] }
+
+    // Most items that go out of the running never settle, so the search counts them as the end of
+    // the order. Once there are many, a new item is asked about the last place first, and a crowd
+    // may be.
+    span = window.to - window.from + if window.to == board.settled.size { left_behind } else { 0 }
+    pair = Pair { item, pivot: board.settled[min(window.from + span / 2, pivot_count - 1)] }
 
     // Only one item can settle in a gap at a time. If any number could search the same few gaps,
     // they'd all be asked about each one that got there first, which can take n²/2 questions.
-    if (crowds.get(pair.pivot) else 0) - (window.to - window.from) >= crowding { continue }
+    if (crowds.get(pair.pivot) else 0) - span >= crowding { continue }
     if open.any(other => is_same_question(board.knowledge, pair, other)) { continue }
 
     crowds.increment(pair.pivot)

@@ -6,13 +6,20 @@ data Effort { questions: Int = 0, rounds: Int = 0 }
 
 // In each round, it asks up to `at_once` questions, and answers those about the best items first.
 // That's the worst order, since the first item to settle in a gap then never splits the others. The
-// first round also has any questions that were open already.
-fn rank_all(edit ranking: Ranking<Int>, items: [Int], at_once: Size) -> Effort {
+// first round also has any questions that were open already. With `in_turn`, they're answered in
+// the order that they were asked.
+fn rank_all(
+  edit ranking: Ranking<Int>,
+  items: [Int],
+  at_once: Size,
+  in_turn: Bool = false,
+) -> Effort {
   for item in items { ranking.add(item) }
   var effort = Effort {}
   while not ranking.is_complete() {
     open = ranking.open_questions()
-    round = (open + ranking.ask(at_once)).sorted_by(question => question.first)
+    var round = open + ranking.ask(at_once)
+    if not in_turn { round.sort_by(question => question.first) }
     expect not round.is_empty()
     for question in round {
       verdict: askrank.Verdict = if question.first < question.second { :beats } else { :loses_to }
@@ -98,4 +105,44 @@ test "undoing a slip between two lists unsettles the shorter, and is cheap to me
   // If they took their turns in order, each could need a whole search of its own.
   expect rank_all(edit ranking, [], 1).questions <= 100
   expect ranking.order() == List.filled_by(100, i => [i] + List<Int>())
+}
+
+const shuffles = 20
+
+// The total effort to find the top places in each of those shuffles.
+fn find_top(places: Size, item_count: Size, at_once: Size, in_turn: Bool) -> Effort {
+  var total = Effort {}
+  for seed in 0..shuffles {
+    var items = List.filled_by(item_count, i => i), rng = random.new(u64(seed))
+    rng.shuffle(edit items)
+    var ranking = Ranking<Int>.new()
+    ranking.set_places(places)
+    effort = rank_all(edit ranking, items, at_once, in_turn)
+    expect ranking.winners() == List.filled_by(places, i => [i] + List<Int>())
+    total.questions += effort.questions
+    total.rounds += effort.rounds
+  }
+
+  total
+}
+
+test "the top places take few questions, one at a time" {
+  set_time_limit(120s)
+  (places, item_count, questions) = each((3, 200, 250), (10, 1000, 1350), (50, 100, 530))
+  expect find_top(places, item_count, 1, true).questions <= shuffles * questions
+}
+
+test "the top places take few questions and few rounds, all at once" {
+  set_time_limit(120s)
+  (places, item_count, questions, rounds) =
+    each((3, 200, 330, 16), (10, 1000, 2000, 30), (50, 100, 560, 20))
+  total = find_top(places, item_count, Size.largest(), each(true, false))
+  expect total.questions <= shuffles * questions and total.rounds <= shuffles * rounds
+}
+
+test "the top places take few questions if the items arrive in order" {
+  var ranking = Ranking<Int>.new()
+  ranking.set_places(3)
+  expect rank_all(edit ranking, hundred_items(each(Arrival.all)), each(1, 100)).questions <= 200
+  expect ranking.winners() == [[0], [1], [2]]
 }
