@@ -8,7 +8,7 @@ import re
 import subprocess
 import sys
 
-SETUP = "n = each(40, 160); var r = compared(n, n - 2); r.add(-1); ()"
+SETUP = "n = each(40, 160); var r = compared(n, n - 2); r.add(-1)"
 
 # How many times the work each call may take. One that's linear in the items takes 4.
 LIMITS = {
@@ -22,25 +22,32 @@ LIMITS = {
     "r.ask(); r.open_questions()": 6,
     "r.order(); r.pending(); r.is_complete()": 6,
     "r.has(1); r.verdict(0, 1); r.ranks(1); r.bounds(1)": 6,
-    # These have to handle every answer.
+    "r.in_running(); r.winners()": 6,
+    # These have to handle every answer, or every pair.
+    "r.set_places(3)": 16 * 2,
     "r.snapshot()": 16 * 2,
     "Ranking.restore(r.snapshot())": 16 * 6,
 }
 
-lines = SETUP + "\n" + "".join(f"  {call}; ()\n" for call in LIMITS)
-command = ["stet", "eval", "tests/scale.tests", "--cost"]
-output = subprocess.run(command, input=lines, text=True, stdout=subprocess.PIPE, check=True).stdout
 
-# A line's count includes the setup's.
-counts = [int(count) for count in re.findall(r"(\d+) units of work", output)]
-if len(counts) != 2 * (1 + len(LIMITS)) or "PANIC" in output or "fails" in output:
-    sys.exit(f"not every call ran:\n{output}")
+def is_too_slow(setup):
+    lines = setup + "; ()\n" + "".join(f"  {call}; ()\n" for call in LIMITS)
+    command = ["stet", "eval", "tests/scale.tests", "--cost"]
+    output = subprocess.run(command, input=lines, text=True, stdout=subprocess.PIPE, check=True).stdout
 
-is_too_slow = False
-for (call, limit), small, large in zip(LIMITS.items(), counts[2::2], counts[3::2]):
-    growth = (large - counts[1]) / (small - counts[0])
-    if growth > limit:
-        print(f"{call} took {growth:.1f} times the work, and its limit is {limit}")
-        is_too_slow = True
+    # A line's count includes the setup's.
+    counts = [int(count) for count in re.findall(r"(\d+) units of work", output)]
+    if len(counts) != 2 * (1 + len(LIMITS)) or "PANIC" in output or "fails" in output:
+        sys.exit(f"not every call ran:\n{output}")
 
-sys.exit(is_too_slow)
+    result = False
+    for (call, limit), small, large in zip(LIMITS.items(), counts[2::2], counts[3::2]):
+        growth = (large - counts[1]) / (small - counts[0])
+        if growth > limit:
+            print(f"After {setup}, {call} took {growth:.1f} times the work, and its limit is {limit}")
+            result = True
+
+    return result
+
+
+sys.exit(any([is_too_slow(SETUP), is_too_slow(SETUP + "; r.set_places(n / 2)")]))
