@@ -41,10 +41,15 @@ fn Panel.follows(self, first: Int, second: Int) -> Verdict? {
   if is_above { :ties } else { :loses_to }
 }
 
+fn Panel.is_in_running(self, item: Int) -> Bool {
+  @ranking.ranks(item) is some(ranks) and ranks.best <= (@ranking.places() else item_count)
+}
+
 fn Panel.hand_out(edit self) {
   for question in @ranking.ask() {
     Question { first, second } = question
     expect @follows(first, second) is none
+    expect @is_in_running(first) and @is_in_running(second)
     expect @asked.add((min(first, second), max(first, second)))
     @with_judges.push(question)
   }
@@ -95,4 +100,38 @@ test "a fallible panel's late answers give an order that agrees with all that we
   }
 
   expect panel.refusals > 0
+}
+
+test "the winners are those that the panel put first, though the number of places keeps changing" {
+  set_time_limit(120s)
+  var rng = random.new(u64(each(0..4))), panel = Panel {}
+  while panel.merits.size < item_count or not panel.with_judges.is_empty() {
+    if panel.merits.size < item_count and rng.below(3) == 0 {
+      panel.ranking.add(panel.merits.size)
+      panel.merits.push(rng.below(60))
+      panel.ranking.remove(rng.below(item_count))
+      _ = panel.ranking.put_back(rng.below(item_count))
+
+      // Setting it counts afresh, so it's left alone for long enough that a slip would show.
+      if panel.merits.size % 30 == 1 { panel.ranking.set_places(Size(1 + rng.below(20))) }
+    }
+
+    if not panel.with_judges.is_empty() { panel.hear_one(edit rng) }
+    panel.hand_out()
+    expect panel.ranking.in_running()
+      == List.filled_by(item_count, i => i).filter(item => panel.is_in_running(item))
+  }
+
+  expect panel.ranking.is_complete()
+  places = panel.ranking.places() else panic("it was set")
+  winners = panel.ranking.winners()
+  var left = List.filled_by(item_count, i => i).filter(item => panel.ranking.has(item)), rank = 1
+  for tier in winners {
+    expect rank <= places and tier.all(item => panel.follows(item, tier[0]) == :ties)
+    left.retain(item => not tier.has(item))
+    expect left.all(item => panel.follows(tier[0], item) == :beats)
+    rank += tier.size
+  }
+
+  expect rank > places
 }
