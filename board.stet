@@ -4,7 +4,7 @@
 // when other items settle or leave.
 import bitset { BitSet }
 import splitmix
-import ./cutoff { Cutoff }
+import ./cutoff { Cutoff, count_ahead }
 import ./knowledge { Id, Knowledge, Link, with_link }
 
 pub type Board {
@@ -24,6 +24,8 @@ pub type Board {
   }
   // An item is only pending while there's something to ask about it.
   claim every id in @pending { not can_settle(@knowledge, @settled, id) }
+  claim if @cutoff is some(counts) { counts.is_valid(@knowledge, @settled + @pending) }
+  claim every method except [set_places] { @places() == (old self).places() }
   claim every method {
     every other in old @settled { not @pending.has(other) }
   }
@@ -43,11 +45,17 @@ pub fn Board.has(self, id: Id) -> Bool { @present.has(id) }
 pub fn Board.places(self) -> Size? { @cutoff?.places }
 
 pub fn Board.set_places(edit self, places: Size?) {
-  @cutoff = places.map(count => Cutoff.of(count, @knowledge, @present))
+  claim @places() == places and identical(self, Board { ..old self, cutoff: @cutoff })
+
+  items = @settled + @pending
+  @cutoff = places.map(count => Cutoff.of(count, @knowledge, items))
 }
 
 pub fn Board.is_in_running(self, id: Id) -> Bool {
-  @present.has(id) and if @cutoff is some(cutoff) { cutoff.admits(id) } else { true }
+  claim result
+    == (@has(id) and if @places() is some(places) { @ahead_of(id) < places } else { true })
+
+  @present.has(id) and if @cutoff is some(counts) { counts.admits(id) } else { true }
 }
 
 pub fn Board.in_running(self) -> List<Id> { @present.list().filter(id => @is_in_running(id)) }
@@ -75,8 +83,10 @@ pub fn Board.register(edit self) -> Id {
 
   claim every id: Id { @has(id) == (old self).has(id) }
 
-  if edit @cutoff is some(cutoff) { cutoff.add_item() }
-  @knowledge.add_item()
+  if edit @cutoff is some(counts) { counts.add_item() }
+  id = @knowledge.add_item()
+  proof cutoff.new_item_is_unbeaten(old @knowledge, @knowledge, @settled + @pending, id)
+  id
 }
 
 // Puts an item on the board. If items took their turns as they arrived, sorted ones would all crowd
@@ -91,9 +101,10 @@ pub fn Board.enter_at(edit self, id: Id, turn: Size) {
   claim if can_settle(@knowledge, old @settled, id) { @pending == old @pending }
   claim identical(@knowledge, old @knowledge)
 
-  if edit @cutoff is some(cutoff) { cutoff.count_item(@knowledge, id, 1) }
+  if edit @cutoff is some(counts) { counts.count_item(@knowledge, id, 1) }
   @present.add(id)
   if not settle(@knowledge, edit @settled, id) { @pending.insert(turn, id) }
+  proof cutoff.order_is_ignored(@knowledge, @settled + @pending, old @settled + old @pending + [id])
 }
 
 // The order in which to enter items that had settled, if some of their answers may have been
@@ -112,11 +123,12 @@ pub fn Board.remove(edit self, id: Id) {
   claim every other: Id { @has(other) == (other != id and (old self).has(other)) }
   claim identical(@knowledge, old @knowledge)
 
-  if edit @cutoff is some(cutoff) { cutoff.count_item(@knowledge, id, -1) }
+  if edit @cutoff is some(counts) { counts.count_item(@knowledge, id, -1) }
   @present.remove(id)
   @settled.retain(other => other != id)
   @pending.retain(other => other != id)
   @pending = settle_all(@knowledge, edit @settled, @pending, @present)
+  proof cutoff.order_is_ignored(@knowledge, @settled + @pending + [id], old @settled + old @pending)
 }
 
 pub fn Board.learn(edit self, link: Link) {
@@ -126,9 +138,17 @@ pub fn Board.learn(edit self, link: Link) {
   claim @knowledge.links == with_link(old @knowledge.links, link)
   claim every id: Id { @has(id) == (old self).has(id) }
 
-  if edit @cutoff is some(cutoff) { cutoff.count_answer(@knowledge, @present, link) }
+  if edit @cutoff is some(counts) { counts.count_answer(@knowledge, @settled + @pending, link) }
   affected = @knowledge.learn(link)
   @pending = settle_all(@knowledge, edit @settled, @pending, affected)
+  spec items = old @settled + old @pending
+  proof cutoff.order_is_ignored(@knowledge, @settled + @pending, items)
+  prove every id: Id {
+    count_ahead(@knowledge, items, id)
+      == count_ahead(old @knowledge, items, id) + cutoff.gain(old @knowledge, items, link, id)
+  } by {
+    cutoff.answer_adds_gain(old @knowledge, @knowledge, items, link, id)
+  }
 }
 
 // Settles each candidate that can be, and returns the items left pending. One pass is enough, since
@@ -312,6 +332,9 @@ pub spec fn is_tiered(knowledge: Knowledge, tiers: [List<Id>]) -> Bool {
     }
   }
 }
+
+// How many of the items on the board are known to beat this one.
+pub spec fn Board.ahead_of(self, id: Id) -> Int { count_ahead(@knowledge, @settled + @pending, id) }
 
 pub spec fn Board.could_rank(self, id: Id, rank: Int) -> Bool {
   any places: List<Int> {

@@ -2,17 +2,17 @@
 //
 // Working out an item's best rank means reading every other item, and `ask` needs it for them all.
 // So it's kept as a count for each item, which is updated as answers come in.
-import bitset { BitSet }
 import ./knowledge { Id, Knowledge, Link }
 
 pub type Cutoff {
-  pub places: Size,
+  pub readonly places: Size,
   // For each item, even one that's been removed, how many present items are known to beat it.
   pub readonly ahead: List<Int>,
 }
 
-pub fn Cutoff.of(places: Size, knowledge: Knowledge, present: BitSet) -> Cutoff {
-  items = present.list()
+pub fn Cutoff.of(places: Size, knowledge: Knowledge, items: [Id]) -> Cutoff {
+  claim result.places == places and result.is_valid(knowledge, items)
+
   ahead = List.filled_by(knowledge.size(), id => {
     items.count(other => knowledge.verdict(other, id) == :beats)
   })
@@ -28,38 +28,150 @@ pub fn Cutoff.add_item(edit self) { @ahead.push(0) }
 
 // Counts an item against those that it beats, with a change of 1 as it enters, or -1 as it leaves.
 pub fn Cutoff.count_item(edit self, knowledge: Knowledge, id: Id, change: Int) {
+  claim @places == old @places and @ahead.size == old @ahead.size
+  claim every other, count in @ahead {
+    count == (old @ahead)[other] + if knowledge.verdict(id, other) == :beats { change } else { 0 }
+  }
+
   for other in 0..@ahead.size {
     if knowledge.verdict(id, other) == :beats { @ahead[other] += change }
   }
 }
 
 // Counts what an answer adds to `knowledge`, which mustn't have learned it yet.
-pub fn Cutoff.count_answer(edit self, knowledge: Knowledge, present: BitSet, link: Link) {
+pub fn Cutoff.count_answer(edit self, knowledge: Knowledge, items: [Id], link: Link) {
+  claim @places == old @places and @ahead.size == old @ahead.size
+  claim every id, count in @ahead { count == (old @ahead)[id] + gain(knowledge, items, link, id) }
+
   if knowledge.is_known(link.upper, link.lower) { return }
-  @count_wins(knowledge, present, link)
-  if link.is_tie { @count_wins(knowledge, present, link.reversed()) }
+  @count_wins(knowledge, items, link)
+  if link.is_tie { @count_wins(knowledge, items, link.reversed()) }
 }
 
-fn Cutoff.count_wins(edit self, knowledge: Knowledge, present: BitSet, link: Link) {
+fn Cutoff.count_wins(edit self, knowledge: Knowledge, items: [Id], link: Link) {
+  claim @places == old @places and @ahead.size == old @ahead.size
+  claim every id, count in @ahead {
+    count == (old @ahead)[id] + new_wins(knowledge, items, link, id)
+  }
+
   // A new win is of an item that's only known to be above `upper`, over one that's only known to be
   // below `lower`. There are usually few of one kind or the other.
-  winners = present.list().filter(id => {
-    knowledge.is_at_least(id, link.upper) and not knowledge.is_at_least(id, link.lower)
-  })
-
+  winners = items.filter(id => is_only_above(knowledge, link, id))
   for id in 0..@ahead.size {
-    if knowledge.is_at_least(link.lower, id) and not knowledge.is_at_least(link.upper, id) {
+    invariant every other, count in @ahead {
+      count
+        == (old @ahead)[other]
+          + if other < id { new_wins(knowledge, items, link, other) } else { 0 }
+    }
+
+    proof only_winners_count(knowledge, items, link, id)
+    if is_only_below(knowledge, link, id) {
       @ahead[id] += winners.count(winner => is_new_win(knowledge, link, winner, id))
     }
   }
 }
 
+fn is_only_above(knowledge: Knowledge, link: Link, id: Id) -> Bool {
+  knowledge.is_at_least(id, link.upper) and not knowledge.is_at_least(id, link.lower)
+}
+
+fn is_only_below(knowledge: Knowledge, link: Link, id: Id) -> Bool {
+  knowledge.is_at_least(link.lower, id) and not knowledge.is_at_least(link.upper, id)
+}
+
 // Whether a chain that goes down a new link is the first to show that one item beats another.
 fn is_new_win(knowledge: Knowledge, link: Link, winner: Id, loser: Id) -> Bool {
-  knowledge.is_at_least(winner, link.upper)
-    and knowledge.is_at_least(link.lower, loser)
+  knowledge.leads_through(winner, link, loser)
     and not knowledge.is_at_least(winner, loser)
-    and not (link.is_tie
-      and knowledge.ties(winner, link.upper)
-      and knowledge.ties(link.lower, loser))
+    and not (link.is_tie and knowledge.leads_through(loser, link.reversed(), winner))
+}
+
+// Whether the counts are right for these present items.
+pub spec fn Cutoff.is_valid(self, knowledge: Knowledge, items: [Id]) -> Bool {
+  @ahead.size == knowledge.size()
+    and every id, count in @ahead { count == count_ahead(knowledge, items, id) }
+}
+
+pub spec fn count_ahead(knowledge: Knowledge, items: [Id], id: Id) -> Int {
+  items.count(other => knowledge.verdict(other, id) == :beats)
+}
+
+pub spec fn gain(knowledge: Knowledge, items: [Id], link: Link, id: Id) -> Int {
+  if knowledge.is_known(link.upper, link.lower) { return 0 }
+  new_wins(knowledge, items, link, id)
+    + if link.is_tie { new_wins(knowledge, items, link.reversed(), id) } else { 0 }
+}
+
+spec fn new_wins(knowledge: Knowledge, items: [Id], link: Link, id: Id) -> Int {
+  items.count(winner => is_new_win(knowledge, link, winner, id))
+}
+
+proof fn only_winners_count(knowledge: Knowledge, items: [Id], link: Link, id: Id) {
+  claim new_wins(knowledge, items, link, id)
+    == items
+      .filter(other => is_only_above(knowledge, link, other))
+      .count(winner => is_new_win(knowledge, link, winner, id))
+  claim is_only_below(knowledge, link, id) or new_wins(knowledge, items, link, id) == 0
+
+  prove every winner in items {
+    if is_new_win(knowledge, link, winner, id) {
+      is_only_above(knowledge, link, winner) and is_only_below(knowledge, link, id)
+    }
+  }
+
+  if items.size > 0 {
+    only_winners_count(knowledge, items[..items.size - 1], link, id)
+  }
+}
+
+proof fn win_is_old_or_new(before: Knowledge, after: Knowledge, link: Link, a: Id, b: Id) {
+  require after.is_after(before, link)
+  claim Int(after.verdict(a, b) == :beats)
+    == Int(before.verdict(a, b) == :beats)
+      + if before.is_known(link.upper, link.lower) {
+        0
+      } else {
+        Int(is_new_win(before, link, a, b))
+          + Int(link.is_tie and is_new_win(before, link.reversed(), a, b))
+      }
+}
+
+pub proof fn answer_adds_gain(
+  before: Knowledge,
+  after: Knowledge,
+  items: [Id],
+  link: Link,
+  id: Id,
+) {
+  require after.is_after(before, link)
+  claim count_ahead(after, items, id)
+    == count_ahead(before, items, id) + gain(before, items, link, id)
+
+  if items.size > 0 {
+    win_is_old_or_new(before, after, link, items[items.size - 1], id)
+    answer_adds_gain(before, after, items[..items.size - 1], link, id)
+  }
+}
+
+pub proof fn order_is_ignored(knowledge: Knowledge, items: [Id], others: [Id]) {
+  require is_permutation(items, others)
+  claim every id: Id {
+    count_ahead(knowledge, items, id) == count_ahead(knowledge, others, id)
+  }
+}
+
+pub proof fn new_item_is_unbeaten(before: Knowledge, after: Knowledge, items: [Id], id: Id) {
+  require id == before.size()
+  require every a: Id, b: Id {
+    after.is_at_least(a, b) == (before.is_at_least(a, b) or (a == id and b == id))
+  }
+
+  claim count_ahead(after, items, id) == 0
+  claim every other: Id {
+    count_ahead(after, items, other) == count_ahead(before, items, other)
+  }
+
+  if items.size > 0 {
+    new_item_is_unbeaten(before, after, items[..items.size - 1], id)
+  }
 }

@@ -92,6 +92,11 @@ pub fn Knowledge.verdict(self, first: Id, second: Id) -> Verdict? {
   }
 }
 
+// Whether a chain would lead from `top` down to `bottom` by way of this link.
+pub fn Knowledge.leads_through(self, top: Id, link: Link, bottom: Id) -> Bool {
+  @is_at_least(top, link.upper) and @is_at_least(link.lower, bottom)
+}
+
 pub fn Knowledge.contradicts(self, link: Link) -> Bool {
   @verdict(link.upper, link.lower) is some(known) and known != link.verdict()
 }
@@ -122,7 +127,7 @@ pub fn Knowledge.longest_run(self, ids: [Id]) -> List<Id> {
 pub fn Knowledge.learn(edit self, link: Link) -> ignorable BitSet {
   require link.upper < @size(), link.lower < @size(), not @contradicts(link)
   claim @size() == old @size() and @links == with_link(old @links, link)
-  claim @extends(old self)
+  claim @extends(old self) and @is_after(old self, link)
   claim every a: Id, b: Id {
     if @is_at_least(a, b) and not (old self).is_at_least(a, b) { result.has(a) and result.has(b) }
   }
@@ -265,6 +270,19 @@ pub spec fn Knowledge.extends(self, earlier: Knowledge) -> Bool {
     if earlier.is_at_least(a, b) {
       @is_at_least(a, b) and @is_at_least(b, a) == earlier.is_at_least(b, a)
     }
+  }
+}
+
+// Whether this is just what was known earlier, and what follows from one more answer.
+pub spec fn Knowledge.is_after(self, earlier: Knowledge, link: Link) -> Bool {
+  opaque
+
+  every a: Id, b: Id {
+    @is_at_least(a, b)
+      == (earlier.is_at_least(a, b)
+        or (not earlier.is_known(link.upper, link.lower)
+          and (earlier.leads_through(a, link, b)
+            or (link.is_tie and earlier.leads_through(a, link.reversed(), b)))))
   }
 }
 
