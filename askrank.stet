@@ -98,9 +98,11 @@ pub type Ranking<K: Key + Copy + Owned> {
   claim every pub method except [answer] { @has_same_answers(old self) }
   // Only `ask` asks a question, and none is forgotten.
   claim every pub method except [ask] { @has_same_questions(old self) }
+  claim every pub method except [set_places] { @places() == (old self).places() }
 
 pub fn Ranking.new() -> Ranking<K> {
   claim never panics
+  claim result.places() is none
   claim every key: K { not result.has(key) }
   claim every a: K, b: K { not result.was_asked(a, b) }
   claim every a: K, said: Verdict, b: K { not result.was_answered(a, said, b) }
@@ -157,13 +159,28 @@ pub fn Ranking.has(self, key: K) -> Bool {
 
 // Says how many of the top places matter, or with none, that they all do. It loses no answer, so it
 // can be changed at any time.
-pub fn Ranking.set_places(edit self, places: Size?) { @board.set_places(places) }
+pub fn Ranking.set_places(edit self, places: Size?) {
+  claim never panics
+  claim @places() == places and identical(@board.knowledge, old @board.knowledge)
+  claim every key: K { @is_settled(key) == (old self).is_settled(key) }
+
+  @board.set_places(places)
+}
 
 // Returns how many places matter, or none if no number is set.
-pub fn Ranking.places(self) -> Size? { @board.places() }
+pub fn Ranking.places(self) -> Size? {
+  claim never panics
+
+  @board.places()
+}
 
 // Returns the items whose best rank is within the places, in the order that they were added.
-pub fn Ranking.in_running(self) -> List<K> { @keys_of(@board.in_running()) }
+pub fn Ranking.in_running(self) -> List<K> {
+  claim never panics
+  claim every key: K { result.has(key) == @is_in_running(key) }
+
+  @keys_of(@board.in_running())
+}
 
 // Returns up to `limit` questions that have never been asked, and whose answers aren't known, about
 // items in the running. A pending item gets one question at a time, so call this again after
@@ -178,6 +195,10 @@ pub fn Ranking.ask(edit self, limit: Size = no_limit, crowding: Size = 4) -> Lis
   claim never panics
   claim result.size <= limit
   claim every question in result { @has(question.first) and @has(question.second) }
+  claim every question in result {
+    @is_in_running(question.first) and @is_in_running(question.second)
+  }
+
   claim every question in result { @verdict(question.first, question.second) is none }
   claim every question in result {
     not (old self).was_asked(question.first, question.second)
@@ -191,13 +212,20 @@ pub fn Ranking.ask(edit self, limit: Size = no_limit, crowding: Size = 4) -> Lis
 
   claim are_distinct(result)
 
-  // It never leaves an item pending with no answer to wait for.
+  // It never leaves an item in the running pending with no answer to wait for.
   claim if limit > 0 and not @is_complete() { @open_questions().size > 0 }
 
-  // Only `limit` and `crowding` hold a pending item back. One question serves all that tie.
+  claim if @places() is none {
+    every key: K {
+      if @is_pending(key) { @can_be_asked(key) }
+    }
+  }
+
+  // Only `limit` and `crowding` hold back a pending item that can be asked about. One question
+  // serves all that tie.
   claim if result.size < limit and @open_questions().size <= crowding {
     every key: K {
-      if @is_pending(key) {
+      if @is_pending(key) and @can_be_asked(key) {
         any open in @open_questions() {
           @verdict(key, open.first) == :ties or @verdict(key, open.second) == :ties
         }
@@ -205,7 +233,21 @@ pub fn Ranking.ask(edit self, limit: Size = no_limit, crowding: Size = 4) -> Lis
     }
   }
 
-  @questions.ask(@board, limit, crowding).map(pair => @question_of(pair))
+  pairs = @questions.ask(@board, limit, crowding)
+  proof board.someone_can_be_asked(@board)
+  spec open = @questions.open(@board)
+  prove @open_questions().size == open.size
+  prove every pair in open { @open_questions().has(@question_of(pair)) }
+  prove every pair in open {
+    every key: K {
+      if @ids.get(key) is some(id) and questions.is_about(@board.knowledge, pair, id) {
+        @verdict(key, @question_of(pair).first) == :ties
+          or @verdict(key, @question_of(pair).second) == :ties
+      }
+    }
+  }
+
+  pairs.map(pair => @question_of(pair))
 }
 
 // Returns the questions that have been asked and still need an answer, oldest first. One only does
@@ -329,7 +371,7 @@ pub fn Ranking.pending(self) -> List<K> {
 // Whether every item in the running has settled.
 pub fn Ranking.is_complete(self) -> Bool {
   claim never panics
-  claim result == every key: K { not @is_pending(key) }
+  claim result == every key: K { not (@is_pending(key) and @is_in_running(key)) }
 
   prove every id in @board.pending { @is_pending(@keys[id]) }
   @board.is_complete()
@@ -340,6 +382,7 @@ pub fn Ranking.is_complete(self) -> Bool {
 pub fn Ranking.ranks(self, key: K) -> Ranks? {
   claim never panics
   claim (result is not none) == @has(key)
+  claim @is_in_running(key) == (result is some(ranks) and ranks.best <= (@places() else ranks.best))
   claim if result is some(ranks) {
     every places: List<Int> {
       if @allows(places) { ranks.best <= @rank_in(places, key) <= ranks.worst }

@@ -2,6 +2,8 @@
 //
 // A pending item's bounds aren't stored. They're looked up in what's known, so they can't go stale
 // when other items settle or leave.
+part proofs/running
+
 import bitset { BitSet }
 import splitmix
 import ./cutoff { Cutoff, count_ahead }
@@ -58,12 +60,19 @@ pub fn Board.is_in_running(self, id: Id) -> Bool {
   @present.has(id) and if @cutoff is some(counts) { counts.admits(id) } else { true }
 }
 
-pub fn Board.in_running(self) -> List<Id> { @present.list().filter(id => @is_in_running(id)) }
+pub fn Board.in_running(self) -> List<Id> {
+  claim every id: Id { result.has(id) == @is_in_running(id) }
+
+  @present.list().filter(id => @is_in_running(id))
+}
 
 pub fn Board.is_complete(self) -> Bool { not @pending.any(id => @is_in_running(id)) }
 
 // How many settled items are in the running. They come before all those that aren't.
 pub fn Board.settled_in_running(self) -> Size {
+  claim result <= @settled.size and every at, id in @settled { (at < result) == @is_in_running(id) }
+
+  proof better_is_in_running(self)
   if @cutoff is none { @settled.size } else { @settled.partition_point(id => @is_in_running(id)) }
 }
 
@@ -232,6 +241,8 @@ pub fn Board.ranks(self, id: Id) -> Ranks {
     rank_is_bounded(@knowledge, places, @settled + @pending, id)
   }
 
+  claim result.best == 1 + @ahead_of(id)
+
   // It could take the rank at either end.
   claim if @has(id) {
     @could_rank(id, result.best) and @could_rank(id, result.worst)
@@ -335,6 +346,12 @@ pub spec fn is_tiered(knowledge: Knowledge, tiers: [List<Id>]) -> Bool {
 
 // How many of the items on the board are known to beat this one.
 pub spec fn Board.ahead_of(self, id: Id) -> Int { count_ahead(@knowledge, @settled + @pending, id) }
+
+// Whether an item in the running is unknown against a settled one that's in the running too.
+pub spec fn Board.can_be_asked(self, id: Id) -> Bool {
+  @is_in_running(id)
+    and any other in @settled { @is_in_running(other) and not @knowledge.is_known(id, other) }
+}
 
 pub spec fn Board.could_rank(self, id: Id, rank: Int) -> Bool {
   any places: List<Int> {

@@ -6,16 +6,20 @@ import ./askrank { Ranking, Verdict }
 // Which open question a judge picks up, and what they say.
 pub data Reply { pick: Size = 0, verdict: Verdict = :beats }
 
-// From any state, every item settles if the open questions get answered, in whatever order and
-// whatever the answers are. None of those answers is refused.
+// From any state, the ranking completes if the open questions get answered, in whatever order and
+// whatever the answers are. None of those answers is refused. With no number of places set, every
+// item settles.
 pub fn finish(edit ranking: Ranking<Int>, limit: Size, crowding: Size, take replies: List<Reply>) {
   require limit > 0
   claim terminates
-  claim succeeds and every key: Int { ranking.is_settled(key) == (old ranking).has(key) }
+  claim succeeds and ranking.is_complete() and ranking.has_same_items(old ranking)
+  claim if (old ranking).places() is none {
+    every key: Int { ranking.is_settled(key) == (old ranking).has(key) }
+  }
 
   while not ranking.is_complete() {
     decreases ranking.room_to_learn()
-    invariant ranking.has_same_items(old ranking)
+    invariant ranking.has_same_items(old ranking) and ranking.places() == (old ranking).places()
 
     _ = ranking.ask(limit, crowding)
     open = ranking.open_questions()
@@ -28,7 +32,7 @@ pub fn finish(edit ranking: Ranking<Int>, limit: Size, crowding: Size, take repl
 
 // A ranking can always be restored from its snapshot, and nothing is lost or made up on the way.
 pub fn restart(ranking: Ranking<Int>) -> Ranking<Int> {
-  claim succeeds and result.has_same_items(ranking)
+  claim succeeds and result.has_same_items(ranking) and result.places() == ranking.places()
   claim succeeds and result.has_same_answers(ranking) and result.has_same_questions(ranking)
   claim succeeds and result.keeps_verdicts(ranking) and ranking.keeps_verdicts(result)
   claim succeeds and every key: Int { result.is_settled(key) == ranking.is_settled(key) }

@@ -2,7 +2,7 @@
 //
 // Each pending item does its own binary search of the settled order, one question at a time.
 import bitset { BitSet }
-import ./board { Board }
+import ./board { Board, someone_can_be_asked }
 import ./knowledge { Id, Knowledge }
 
 // When it's asked, `item` is pending and `pivot` is settled.
@@ -71,8 +71,13 @@ pub fn Questions.ask(edit self, board: Board, limit: Size, crowding: Size) -> Li
   claim every pair in result { is_needed(board, pair) }
   claim if result.size < limit and @open(board).size <= crowding {
     every item in board.pending {
-      any pair in @open(board) { is_about(board.knowledge, pair, item) }
+      not board.can_be_asked(item)
+        or any pair in @open(board) { is_about(board.knowledge, pair, item) }
     }
+  }
+
+  claim if limit > 0 and not board.is_complete() { @open(board).size > 0 } by {
+    someone_can_be_asked(board)
   }
 
   var open = @open(board), waiting = BitSet.new(), crowds = Map<Id, Int>()
@@ -97,7 +102,7 @@ pub fn Questions.ask(edit self, board: Board, limit: Size, crowding: Size) -> Li
     invariant every _, crowd in crowds { 0 <= crowd <= open.size }
     invariant if open.size <= crowding {
       every done in board.pending[..at] {
-        any pair in open { is_about(board.knowledge, pair, done) }
+        not board.can_be_asked(done) or any pair in open { is_about(board.knowledge, pair, done) }
       }
     }
 

@@ -102,7 +102,7 @@ fn Ranking.enter_all(edit self, keys: [K]) fails Refusal<K> {
     every key: K { @has(key) == ((old self).has(key) or keys.has(key)) }
   }
 
-  claim if (old self).is_empty() and (old self).are_all_known(keys) { @is_complete() }
+  claim if (old self).is_empty() and (old self).are_all_known(keys) { @is_all_settled() }
   claim if keys.all_distinct(key => key) {
     succeeds or any key in keys { not @ids.has(key) or (old self).has(key) }
   }
@@ -113,7 +113,7 @@ fn Ranking.enter_all(edit self, keys: [K]) fails Refusal<K> {
       @has(other) == ((old self).has(other) or keys[..at].has(other))
     }
 
-    invariant if (old self).is_empty() and (old self).are_all_known(keys) { @is_complete() }
+    invariant if (old self).is_empty() and (old self).are_all_known(keys) { @is_all_settled() }
 
     id = @id_of(key)
     if @board.has(id) { fail :already_added(key) }
@@ -141,6 +141,10 @@ fn Ranking.set_asked(edit self, asked: [Question<K>]) fails Refusal<K> {
 
 spec fn Ranking.is_empty(self) -> Bool {
   every key: K { not @has(key) }
+}
+
+spec fn Ranking.is_all_settled(self) -> Bool {
+  every key: K { not @is_pending(key) }
 }
 
 spec fn Ranking.is_blank(self) -> Bool { @is_empty() and @board.knowledge.links.is_empty() }
@@ -184,9 +188,10 @@ pub spec fn Ranking.has_asked_just(self, asked: [Question<K>]) -> Bool {
     }
 }
 
-// Whether a ranking has just the items, answers and questions that a snapshot lists.
+// Whether a ranking has just the items, places, answers and questions that a snapshot lists.
 pub spec fn Ranking.matches(self, snapshot: Snapshot<K>) -> Bool {
   @keys == snapshot.items
+    and @places() == snapshot.places
     and (every key: K {
       @has(key) == (snapshot.settled.has(key) or snapshot.pending.has(key))
     })

@@ -9,6 +9,16 @@ pub spec fn Ranking.is_pending(self, key: K) -> Bool {
   @ids.get(key) is some(id) and @board.pending.has(id)
 }
 
+// The claims of `ranks` say what this means.
+pub spec fn Ranking.is_in_running(self, key: K) -> Bool {
+  @ids.get(key) is some(id) and @board.is_in_running(id)
+}
+
+// Whether an item in the running is unknown against a settled one that's in the running too.
+pub spec fn Ranking.can_be_asked(self, key: K) -> Bool {
+  @ids.get(key) is some(id) and @board.can_be_asked(id)
+}
+
 // Whether a bound is the nearest of the settled items that have this verdict against `key`, or is
 // none because none has.
 pub spec fn Ranking.is_nearest(self, bound: K?, verdict: Verdict, key: K) -> Bool {
@@ -28,7 +38,10 @@ pub spec fn Ranking.was_asked(self, first: K, second: K) -> Bool {
 }
 
 pub spec fn Ranking.is_open(self, first: K, second: K) -> Bool {
-  @was_asked(first, second) and @has(first) and @has(second) and @verdict(first, second) is none
+  @was_asked(first, second)
+    and @is_in_running(first)
+    and @is_in_running(second)
+    and @verdict(first, second) is none
 }
 
 // No question is there twice, either way round.
