@@ -335,29 +335,25 @@ pub fn Ranking.verdict(self, first: K, second: K) -> Verdict? {
 // Returns the settled items, best first. Those that tie share a list, in the order they were added.
 pub fn Ranking.order(self) -> List<List<K>> {
   claim never panics
-  claim every i, tier in result {
-    every j, later in result {
-      every a in tier {
-        every b in later {
-          if i <= j {
-            @verdict(a, b) == if i == j { Verdict.ties } else { Verdict.beats }
-          }
-        }
-      }
-    }
-  }
-
+  claim @is_tiered(result)
   claim every key: K {
     @is_settled(key) == any tier in result { tier.has(key) }
   }
 
-  @board.tiers().map(tier => @keys_of(tier.sorted()))
+  @keys_by_tier(@board.tiers())
 }
 
 // Returns the places that are decided so far, from rank 1 up to the first that isn't. They're
 // grouped as in `order`, and only hold items that are in the running.
 pub fn Ranking.winners(self) -> List<List<K>> {
-  @board.winners().map(tier => @keys_of(tier.sorted()))
+  claim never panics
+  claim @is_tiered(result)
+  claim every key: K {
+    @is_winner(key) == any tier in result { tier.has(key) }
+  }
+
+  proof winners_match(self)
+  @keys_by_tier(@board.winners())
 }
 
 // Returns the items that haven't settled, in the order that they were added.
@@ -383,6 +379,7 @@ pub fn Ranking.ranks(self, key: K) -> Ranks? {
   claim never panics
   claim (result is not none) == @has(key)
   claim @is_in_running(key) == (result is some(ranks) and ranks.best <= (@places() else ranks.best))
+  claim @is_decided(key) == (result is some(ranks) and ranks.best == ranks.worst)
   claim if result is some(ranks) {
     every places: List<Int> {
       if @allows(places) { ranks.best <= @rank_in(places, key) <= ranks.worst }
@@ -428,6 +425,16 @@ fn Ranking.register(edit self, take key: K) -> Id fails Refusal<K> {
 }
 
 fn Ranking.keys_of(self, ids: [Id]) -> List<K> { ids.map(id => @keys[id]) }
+
+fn Ranking.keys_by_tier(self, tiers: [List<Id>]) -> List<List<K>> {
+  claim if board.is_tiered(@board.knowledge, tiers) { @is_tiered(result) }
+  claim every key: K {
+    (any tier in result { tier.has(key) })
+      == (@ids.get(key) is some(id) and any tier in tiers { tier.has(id) })
+  }
+
+  tiers.map(tier => @keys_of(tier.sorted()))
+}
 
 fn Ranking.present_id(self, key: K) -> Id? {
   id = try @ids.get(key)

@@ -231,6 +231,9 @@ pub data Ranks { best: Int, worst: Int }
 // At best an item is behind only those that are known to beat it, and at worst it's behind all that
 // it isn't known to beat or tie.
 pub fn Board.ranks(self, id: Id) -> Ranks {
+  claim result.best == 1 + @ahead_of(id)
+  claim result.worst == 1 + count_unbeaten(@knowledge, @settled + @pending, id)
+
   // However the open questions are answered, the item's rank will be in this range.
   claim every places: List<Int> {
     if @has(id) and @knowledge.allows(places) {
@@ -240,8 +243,6 @@ pub fn Board.ranks(self, id: Id) -> Ranks {
     prove every other in @settled + @pending { other < @knowledge.size() }
     rank_is_bounded(@knowledge, places, @settled + @pending, id)
   }
-
-  claim result.best == 1 + @ahead_of(id)
 
   // It could take the rank at either end.
   claim if @has(id) {
@@ -260,7 +261,7 @@ pub fn Board.ranks(self, id: Id) -> Ranks {
 
 // The settled order, with the items that tie grouped together.
 pub fn Board.tiers(self) -> List<List<Id>> {
-  claim is_tiered(@knowledge, result)
+  claim is_tiered(@knowledge, result) and every tier in result { tier.size > 0 }
   claim every id: Id {
     @settled.has(id) == any tier in result { tier.has(id) }
   }
@@ -313,8 +314,30 @@ pub fn Board.tiers(self) -> List<List<Id>> {
 // The first tiers, for as long as they're in the running and no pending item could join or pass
 // them.
 pub fn Board.winners(self) -> List<List<Id>> {
+  claim is_tiered(@knowledge, result)
+  claim every id: Id {
+    @is_winner(id) == any tier in result { tier.has(id) }
+  } by {
+    won_when_decided(self, id)
+  }
+
   var tiers = @tiers()
-  tiers.truncate(tiers.partition_point(tier => @has_won(tier[0])))
+  prove every tier in tiers {
+    every id in tier { @settled.has(id) and @has(id) }
+  }
+
+  prove every upper: Id, lower: Id {
+    if @has(upper) and @knowledge.is_at_least(upper, lower) and @has_won(lower) { @has_won(upper) }
+  } by {
+    better_has_won(self, upper, lower)
+  }
+
+  count = tiers.partition_point(tier => @has_won(tier[0]))
+  prove every at, tier in tiers {
+    every id in tier { @has_won(id) == (at < count) }
+  }
+
+  tiers.truncate(count)
   tiers
 }
 
@@ -351,6 +374,23 @@ pub spec fn Board.ahead_of(self, id: Id) -> Int { count_ahead(@knowledge, @settl
 pub spec fn Board.can_be_asked(self, id: Id) -> Bool {
   @is_in_running(id)
     and any other in @settled { @is_in_running(other) and not @knowledge.is_known(id, other) }
+}
+
+// How many of these items one isn't known to beat or tie.
+pub spec fn count_unbeaten(knowledge: Knowledge, items: [Id], id: Id) -> Int {
+  items.count(other => not knowledge.is_at_least(id, other))
+}
+
+pub spec fn Board.is_decided(self, id: Id) -> Bool {
+  @ahead_of(id) == count_unbeaten(@knowledge, @settled + @pending, id)
+}
+
+// Whether an item is in the running, and it and all that could come before it have their ranks
+// decided.
+pub spec fn Board.is_winner(self, id: Id) -> Bool {
+  @is_in_running(id) and every other: Id {
+    if @has(other) and @knowledge.verdict(id, other) != :beats { @is_decided(other) }
+  }
 }
 
 pub spec fn Board.could_rank(self, id: Id, rank: Int) -> Bool {

@@ -30,6 +30,55 @@ pub fn finish(edit ranking: Ranking<Int>, limit: Size, crowding: Size, take repl
   }
 }
 
+// Once a ranking is complete, nobody misses a prize or gets the wrong one, however the comparisons
+// that weren't made would have come out.
+pub fn award(ranking: Ranking<Int>) -> List<List<Int>> {
+  require ranking.is_complete()
+
+  // The winners are just those that rank within the places.
+  claim every outcome: List<Int>, key: Int {
+    if ranking.allows(outcome) {
+      (any tier in result { tier.has(key) }) == is_placed(ranking, outcome, key)
+    }
+  } by {
+    askrank.complete_is_decided(ranking, key)
+    placed_when_in_running(ranking, outcome, key)
+  }
+
+  // The items that come before a winner are just those in earlier tiers, so its rank is right too.
+  claim every outcome: List<Int>, at: Size, key: Int, other: Int {
+    if ranking.allows(outcome) and at < result.size and result[at].has(key) and ranking.has(other) {
+      (ranking.verdict_in(outcome, other, key) == :beats)
+        == any earlier in 0..at { result[earlier].has(other) }
+    }
+  } by {
+    prove ranking.is_winner(key)
+    if not ranking.is_winner(other) { askrank.winners_come_first(ranking, key, other) }
+    prove ranking.verdict(other, key) is not none
+    prove ranking.verdict_in(outcome, other, key) == ranking.verdict(other, key)
+  }
+
+  ranking.winners()
+}
+
+spec fn is_placed(ranking: Ranking<Int>, outcome: [Int], key: Int) -> Bool {
+  ranking.has(key)
+    and if ranking.places() is some(places) {
+      ranking.rank_in(outcome, key) <= places
+    } else {
+      true
+    }
+}
+
+proof fn placed_when_in_running(ranking: Ranking<Int>, outcome: List<Int>, key: Int) {
+  require ranking.allows(outcome), not ranking.is_in_running(key) or ranking.is_decided(key)
+  claim is_placed(ranking, outcome, key) == ranking.is_in_running(key)
+
+  if ranking.ranks(key) is some(ranks) {
+    prove ranks.best <= ranking.rank_in(outcome, key) <= ranks.worst
+  }
+}
+
 // A ranking can always be restored from its snapshot, and nothing is lost or made up on the way.
 pub fn restart(ranking: Ranking<Int>) -> Ranking<Int> {
   claim succeeds and result.has_same_items(ranking) and result.places() == ranking.places()

@@ -30,6 +30,21 @@ pub spec fn Ranking.is_nearest(self, bound: K?, verdict: Verdict, key: K) -> Boo
     }
 }
 
+// The items in one tier tie, and beat all those in later tiers.
+pub spec fn Ranking.is_tiered(self, tiers: [List<K>]) -> Bool {
+  every i, tier in tiers {
+    every j, later in tiers {
+      every a in tier {
+        every b in later {
+          if i <= j {
+            @verdict(a, b) == if i == j { Verdict.ties } else { Verdict.beats }
+          }
+        }
+      }
+    }
+  }
+}
+
 // Whether `ask` has returned this question, this way round.
 pub spec fn Ranking.was_asked(self, first: K, second: K) -> Bool {
   @ids.get(first) is some(item)
@@ -112,6 +127,18 @@ pub spec fn Ranking.rank_in(self, places: [Int], key: K) -> Int {
   require @has(key)
 
   board.rank_in(places, @board.settled + @board.pending, @ids[key])
+}
+
+// The claims of `ranks` say what this means.
+pub spec fn Ranking.is_decided(self, key: K) -> Bool {
+  @present_id(key) is some(id) and @board.is_decided(id)
+}
+
+// Whether an item is in the running, and no undecided item could tie with it or come before it.
+pub spec fn Ranking.is_winner(self, key: K) -> Bool {
+  @is_in_running(key) and every other: K {
+    if @has(other) and @verdict(key, other) != :beats { @is_decided(other) }
+  }
 }
 
 pub spec fn Ranking.could_rank(self, key: K, rank: Int) -> Bool {

@@ -102,3 +102,37 @@ pub proof fn pending_until_known<K: Key + Copy + Owned>(ranking: Ranking<K>) {
   board.lists_each_once(ranking.board)
   prove every id in ranking.board.settled { ranking.is_settled(ranking.keys[id]) }
 }
+
+proof fn winners_match<K: Key + Copy + Owned>(ranking: Ranking<K>) {
+  claim every key: K {
+    ranking.is_winner(key) == (ranking.ids.get(key) is some(id) and ranking.board.is_winner(id))
+  }
+
+  prove every id: Id {
+    if ranking.board.has(id) {
+      ranking.ids.get(ranking.keys[id]) == id
+        and ranking.has(ranking.keys[id])
+        and ranking.is_decided(ranking.keys[id]) == ranking.board.is_decided(id)
+    }
+  }
+}
+
+pub proof fn winners_come_first<K: Key + Copy + Owned>(ranking: Ranking<K>, key: K, other: K) {
+  require ranking.is_winner(key), ranking.has(other), not ranking.is_winner(other)
+  claim ranking.verdict(key, other) == :beats
+
+  winners_match(ranking)
+  if ranking.verdict(key, other) != :beats {
+    board.winners_come_first(ranking.board, ranking.ids[key], ranking.ids[other])
+  }
+}
+
+// Once a ranking is complete, all that are in the running have won.
+pub proof fn complete_is_decided<K: Key + Copy + Owned>(ranking: Ranking<K>, key: K) {
+  require ranking.is_complete()
+  claim ranking.is_winner(key) == ranking.is_in_running(key)
+  claim if ranking.is_in_running(key) { ranking.is_decided(key) }
+
+  winners_match(ranking)
+  if ranking.is_in_running(key) { board.complete_is_decided(ranking.board, ranking.ids[key]) }
+}
