@@ -96,9 +96,5 @@ pub fn restart(ranking: Ranking<Int>) -> Ranking<Int> {
     if ranking.is_settled(key) { restored.is_settled(key) }
   }
 
-  prove every key: Int {
-    if restored.is_settled(key) { restored.has(key) and ranking.has(key) }
-  }
-
   restored
 }

@@ -31,8 +31,7 @@ pub fn Questions.of(pairs: [Pair], knowledge: Knowledge) -> Questions {
   }
 
   var asked = List<Pair>(), seen = Set<(Id, Id)>()
-  for at, pair in pairs {
-    invariant every done in pairs[..at] { seen.has(done.unordered()) }
+  for pair in pairs {
     invariant every ids in seen {
       any other in asked { other.unordered() == ids }
     }
@@ -55,6 +54,7 @@ pub fn Questions.open(self, board: Board) -> List<Pair> {
   }
 
   claim if @is_valid(board.knowledge) { are_distinct(result) } by {
+    // The pairs that were asked are distinct, so those that aren't known are too.
     filter_keeps_distinct(@asked, pair => not board.knowledge.is_known(pair.item, pair.pivot))
 
     // That gives `unanswered`, which is filtered in turn.

@@ -133,6 +133,5 @@ pub proof fn complete_is_decided<K: Key + Copy + Owned>(ranking: Ranking<K>, key
   claim ranking.is_winner(key) == ranking.is_in_running(key)
   claim if ranking.is_in_running(key) { ranking.is_decided(key) }
 
-  winners_match(ranking)
   if ranking.is_in_running(key) { board.complete_is_decided(ranking.board, ranking.ids[key]) }
 }

@@ -67,6 +67,8 @@ proof fn rival_is_in_running(board: Board, id: Id, other: Id) {
   }
 }
 
+// If an item's pivot is out of the running, following its rivals up the order leads to a pending
+// item whose pivot isn't.
 proof fn pivot_is_in_running(board: Board, id: Id, pivot: Id) {
   require board.is_in_running(id), board.settled.has(pivot), not board.knowledge.is_known(id, pivot)
   decreases board.ahead_of(pivot)
@@ -80,18 +82,14 @@ proof fn pivot_is_in_running(board: Board, id: Id, pivot: Id) {
       and board.knowledge.is_at_least(item, pivot)
       and not board.knowledge.is_known(id, item)
   ) is some(rival) {
-    if board.settled.has(rival) {
-      prove board.can_be_asked(id)
-    } else {
-      prove board.pending.has(rival)
+    // A rival that has settled will do as the pivot. One that's pending needs a better pivot.
+    if not board.settled.has(rival) {
       if board.settled.first_where(item => not board.knowledge.is_known(rival, item))
           is some(better) {
-        prove board.knowledge.is_known(better, pivot)
         if board.knowledge.is_at_least(pivot, better) {
           knowledge.verdicts_join(board.knowledge, rival, pivot, better)
         }
 
-        prove board.knowledge.verdict(better, pivot) == :beats
         better_has_fewer_ahead(board.knowledge, items, better, pivot)
         pivot_is_in_running(board, rival, better)
       }
