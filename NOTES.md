@@ -35,6 +35,8 @@ None.
   while others are pending.
 - Pending items get their turns in a shuffled order, which is the same for the same calls. Those that
   an undo has unsettled go first.
+- Each question pairs a pending item with a settled one. So a pending item in the running that has lost
+  to all the settled ones in the running gets no question until another has settled, or is back in.
 - A question closes when its answer follows from others, or when one of its items is removed or goes
   out of the running.
 - An answer that was already known is accepted. It's kept once, and may appear in a later chain.

@@ -33,6 +33,37 @@ fn main() {
 demo/main.stet ranks its arguments by asking you about them. Build it with
 `stet build demo/main.stet -o tmp/demo`, and run `tmp/demo fig pear plum lime`.
 
+## Judging only the top places
+
+If only the top few places matter, say how many. An item is *in the running* unless its best rank is
+beyond that number, and nobody is asked about one that isn't. The loop of asking and answering stays
+the same, and ends sooner.
+
+```stet
+import local/askrank { Ranking }
+
+fn main() {
+  var entries = Ranking<Int>.new()
+  entries.set_places(2)
+  for score in [61, 87, 45, 93, 70, 52] { entries.add(score) }
+
+  while not entries.is_complete() {
+    for question in entries.ask() {
+      (a, b) = (question.first, question.second)
+      entries.answer(a, if a > b { :beats } else { :loses_to }, b)  // A judge would say.
+    }
+  }
+
+  Console.print("{entries.winners()}")     // 93, 87
+  Console.print("{entries.in_running()}")  // 87, 93
+}
+```
+
+All that tie for the last place win, so there may be more winners than places. The other items may
+stay pending for good, and answers about them are still accepted or refused as usual. An item is back
+in the running if a better one is removed, an answer is undone or the number is raised, and
+`set_places(none)` carries on to a full order.
+
 ## The calls
 
 An item is *pending* until it's known against every *settled* item, and then it settles too. A key
@@ -41,24 +72,30 @@ can be anything that a Map's can.
 | Call | What it does |
 |-|-|
 | `add(key)` | Adds an item. A key stands for one item for good, so give a revised item a new one. |
-| `ask(limit, crowding)` | Returns new questions, at most one for each pending item. Both arguments are optional. Call it again after any change. |
-| `open_questions()` | Lists the questions that were asked and still need an answer. Use it to reassign a lost one, or to cancel those that have dropped off. |
+| `set_places(number)`, `places()` | Set and read how many places matter. It's `none` in a new ranking, which keeps every item in the running, and 0 keeps none in. Changing it loses no answer. |
+| `ask(limit, crowding)` | Returns new questions, at most one for each pending item in the running. Both arguments are optional. Call it again after any change. |
+| `open_questions()` | Lists the questions that were asked and still need an answer, and whose items are both in the running. Use it to reassign a lost one, or to cancel those that have dropped off. |
 | `answer(a, verdict, b)` | Takes `:beats`, `:ties` or `:loses_to` for any two items, asked for or not. It fails with `:contradicts(chain)` if earlier answers rule it out. |
 | `order()` | Returns the settled items, best first, as lists of those that tie. |
-| `pending()`, `is_complete()`, `has(key)` | Say which items are still to settle, whether none is, and whether an item is in the ranking. |
+| `winners()` | Returns the places that are decided so far, grouped in the same way. It starts at rank 1, and stops at the first place that isn't decided or doesn't matter. |
+| `in_running()` | Lists the items in the running, in the order that they were added. |
+| `pending()`, `is_complete()`, `has(key)` | Say which items are still to settle, whether none in the running is, and whether an item is in the ranking. |
 | `ranks(key)` | Returns the best and worst rank that an item could still take. Ties share a rank, as in 1, 2, 2, 4. |
 | `bounds(key)` | Returns the nearest settled items that it's known to come after and before. |
 | `verdict(a, b)` | Returns how two items compare, if that's known. |
 | `remove(key)`, `put_back(key)` | Take an item out and return it. Answers about it still count while it's out, even late ones. |
 | `snapshot()`, `Ranking.restore(snapshot)` | Turn a ranking into plain data, which `json` and `bytes` can write, and back. |
 
+`json` and `bytes` can also write and read a `Question` or an `Answer` by itself.
+
 To undo a mistaken answer, strike it from a snapshot's `answers` and restore that. Look for it by its
 two items, in either order, since the snapshot may have turned it around: "a loses to b" is kept as
-"b beats a". Any question that it had closed, including its own, is then in `open_questions` again,
-and `ask` won't repeat it.
+"b beats a". Any question that it had closed, including its own, is then in `open_questions` again
+while its items are in the running, and `ask` won't repeat it.
 
-**If `ask` returns nothing and items are still pending, it's waiting for `open_questions`.** After an
-undo or a `put_back`, those can include questions that no judge has any more, so hand them out again.
+**If `ask` returns nothing and the ranking isn't complete, it's waiting for `open_questions`.** After an
+undo or a `put_back`, or when an item is back in the running, those can include questions that no judge
+has any more, so hand them out again.
 
 ## How many questions it asks
 
@@ -72,8 +109,25 @@ have more judges than questions. These figures are from bench/main.stet, on shuf
 | 1,000 | 8,530 | 8,590 | 8,922 in 31 rounds | 7 µs | 30 ms |
 | 10,000 | 118,459 | 118,986 | 121,513 in 48 rounds | 0.3 ms | 15 s |
 
+With places set, most items need one question, which they lose to the item in the last place. `ask`
+holds back less as more of them go out of the running. These are averages over 20 shuffles with no
+ties, from running the same benchmark with `3/200 10/1000 50/100`:
+
+| Places | One at a time | All that `ask` gives | Longest run |
+|-|-:|-:|-:|
+| 3 of 200 | 220 | 267 in 12 rounds | under 1 ms |
+| 10 of 1,000 | 1,171 | 1,314 in 22 rounds | 20 ms |
+| 50 of 100 | 459 | 448 in 17 rounds | under 1 ms |
+
+There, each round's questions are all answered, in the order that they were asked, before the next
+`ask`. When the item in the last place goes out of the running, every question about it closes, and
+`ask` replaces those that are still unanswered. So if you call `ask` after each answer, limit it to
+the judges who are free. With ten judges, 10 of 1,000 takes about 1,400 questions, but with no limit it
+takes about 3,000, or 6,000 if you also cancel those that close.
+
 Besides the answers and questions, it keeps a bit for each pair of items that were ever added, which is
-13 MB for 10,000. So it suits up to some thousands of items, and not millions.
+13 MB for 10,000, and setting a number of places reads them all, which then takes half a second. So it
+suits up to some thousands of items, and not millions.
 
 ## What's proved
 
@@ -88,19 +142,26 @@ Besides the answers and questions, it keeps a bit for each pair of items that we
   verdict is already known, and a refusal changes nothing. Its chain is made of accepted answers, joins
   up from one of the two items to the other, and rules the answer out by itself. No shorter chain has
   the same start and end.
-- **Questions.** `ask` never returns a pair whose verdict is known, or that it has returned before,
-  either way round. `open_questions` lists, once each, just those that were asked, aren't known and have
-  both items in the ranking.
-- **Progress.** If any item is pending, a question is open after `ask`, unless its limit is 0. Asking
-  and answering open questions in turn comes to an end with every item settled, whatever the answers
-  are.
+- **The running.** `in_running` has just the items whose best rank is within the places. Only
+  `set_places` changes the number, and it changes no answer, verdict or record of what was asked, and
+  settles or unsettles no item.
+- **Questions.** `ask` never returns a pair whose verdict is known, that has an item out of the running,
+  or that it has returned before, either way round. `open_questions` lists, once each, just those that
+  were asked, aren't known and have both items in the running.
+- **Progress.** If any item in the running is pending, a question is open after `ask`, unless its limit
+  is 0. Asking and answering open questions in turn comes to an end with every item in the running
+  settled, whatever the answers are.
+- **Winners.** An item is in `winners` just when it's in the running, and its best and worst rank are
+  equal, as are those of every item that it isn't known to beat. Once the ranking is complete, the
+  winners are exactly the items that rank within the places, however the other comparisons would come
+  out, and just those in earlier tiers come before each one.
 - **Ranks and bounds.** However the remaining questions are answered, an item's rank among the present
   items will be within its `ranks`, and it could take the rank at either end. `bounds` names the nearest
   settled item that's known to be on each side, if there is one.
 - **Restarts.** A ranking's own snapshot is always restored, with the same items settled and pending,
-  the same answers and verdicts, and the same questions asked. An edited one, if it's accepted, gives
-  just the items, answers and questions that it lists. So all of the above holds across a restart, and
-  undoing an answer doesn't get a question asked twice.
+  the same answers, verdicts and number of places, and the same questions asked. An edited one, if it's
+  accepted, gives just the items, answers, number and questions that it lists. So all of the above holds
+  across a restart, and undoing an answer doesn't get a question asked twice.
 - **No panics.** None of the calls in the table panics, short of running out of memory, whatever a
   snapshot holds.
 
@@ -121,10 +182,11 @@ Most of these are tested against a model that lists every possible ranking of fi
 
 - Which questions `ask` chooses and how many it takes, what `crowding` holds back, that a pending item
   gets one at a time, and that items which tie don't get the same one.
-- The order of `open_questions`, of `pending` and of the items that tie. That `order` and `pending`
-  list no item twice, and that `order` has no empty tier.
+- The order of `open_questions`, `pending` and `in_running`, and of the items that tie. That `order`,
+  `winners`, `pending` and `in_running` list no item twice, and that no tier is empty.
 - That a restart keeps those orders and the pending items' turns, that a snapshot which makes no sense
-  is refused, and that snapshots read back from JSON and bytes, including older ones.
+  is refused, and that questions and snapshots read back from JSON and bytes, including older snapshots.
 - That an undo leaves as many items settled as it can.
-- That calls stay quick when nearly every pair has been answered.
+- That calls stay quick when nearly every pair has been answered, and that 10 of 1,000 takes under a
+  second.
 - Which refusal a bad key gets, and how each refusal reads.

@@ -40,7 +40,7 @@ pub data Snapshot<K: Owned> {
   unanswered: List<Question<K>>,
   // Every question that was asked, oldest first. Snapshots from before this field don't have it.
   asked: List<Question<K>> = [],
-  places: Size? = none,
+  places: Size? = none,  // How many places matter. Older snapshots have none set.
 }
 
 pub Question<K: Owned + Json> is Json
@@ -98,6 +98,7 @@ pub type Ranking<K: Key + Copy + Owned> {
   claim every pub method except [answer] { @has_same_answers(old self) }
   // Only `ask` asks a question, and none is forgotten.
   claim every pub method except [ask] { @has_same_questions(old self) }
+  // Only `set_places` changes the number of places.
   claim every pub method except [set_places] { @places() == (old self).places() }
 
 pub fn Ranking.new() -> Ranking<K> {
@@ -135,7 +136,8 @@ pub fn Ranking.remove(edit self, key: K) -> ignorable Bool {
 }
 
 // Returns a removed item to the ranking with all that's known of it, or returns false if the key
-// isn't one that's been removed. Its unanswered questions are open again.
+// isn't one that's been removed. Its unanswered questions are open again, if their items are in the
+// running.
 pub fn Ranking.put_back(edit self, key: K) -> Bool {
   claim never panics
   claim result == (old @ids.has(key) and not (old self).has(key))
@@ -158,7 +160,7 @@ pub fn Ranking.has(self, key: K) -> Bool {
 }
 
 // Says how many of the top places matter, or with none, that they all do. It loses no answer, so it
-// can be changed at any time.
+// can be changed at any time, though setting a number reads every pair of items.
 pub fn Ranking.set_places(edit self, places: Size?) {
   claim never panics
   claim @places() == places and identical(@board.knowledge, old @board.knowledge)
@@ -188,9 +190,8 @@ pub fn Ranking.in_running(self) -> List<K> {
 //
 // It holds back questions that would probably be wasted. An item that may still go either side of n
 // settled ones isn't asked about one that already has n + `crowding` questions out. Raise
-// `crowding` to keep more judges busy at the start, at the cost of more questions in all.
-// If the item hasn't beaten a settled one, n also counts the pending items that are out of the
-// running.
+// `crowding` to keep more judges busy at the start, at the cost of more questions in all. Until an
+// item has beaten a settled one, its n also counts the pending items that are out of the running.
 pub fn Ranking.ask(edit self, limit: Size = no_limit, crowding: Size = 4) -> List<Question<K>> {
   claim never panics
   claim result.size <= limit
@@ -215,6 +216,7 @@ pub fn Ranking.ask(edit self, limit: Size = no_limit, crowding: Size = 4) -> Lis
   // It never leaves an item in the running pending with no answer to wait for.
   claim if limit > 0 and not @is_complete() { @open_questions().size > 0 }
 
+  // With no number of places set, every pending item can be asked about.
   claim if @places() is none {
     every key: K {
       if @is_pending(key) { @can_be_asked(key) }

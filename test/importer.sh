@@ -1,5 +1,5 @@
 #!/bin/sh
-# Runs README.md's example in a project of its own, as a user would.
+# Runs README.md's examples in a project of its own, as a user would.
 set -eu
 
 package=$PWD
@@ -8,10 +8,20 @@ trap 'rm -rf "$project"' EXIT
 cd "$project"
 stet new . tool empty
 stet add "$package" local/askrank
-sed -n '/^```stet$/,/^```$/p' "$package/README.md" | grep -v '^```' > src/main.stet
 
-stet run src/main.stet > printed
-diff - printed <<'END'
+# Takes an example's number, and reads what it should print.
+check_example() {
+  awk -v wanted="$1" '/^```/ { inside = /stet/ && ++seen == wanted; next } inside' \
+    "$package/README.md" > src/main.stet
+  stet run src/main.stet > printed < /dev/null
+  diff - printed
+
+  # A `proved require` in the wrong place makes every importer prove our claims again.
+  stet prove > proved 2>&1 || { cat proved; exit 1; }
+  if grep '^Proved' proved; then exit 1; fi
+}
+
+check_example 1 <<'END'
 Salt or Tides?
 Moths or Tides?
 Moths will rank 1 to 2
@@ -19,6 +29,7 @@ Moths will rank 1 to 2
 it contradicts earlier answers: Moths beats Tides, Tides beats Salt
 END
 
-# A `proved require` in the wrong place makes every importer prove our claims again.
-stet prove > proved 2>&1 || { cat proved; exit 1; }
-if grep '^Proved' proved; then exit 1; fi
+check_example 2 <<'END'
+[[93], [87]]
+[87, 93]
+END
