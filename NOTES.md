@@ -1,15 +1,20 @@
 # Notes
 
 ## Open questions about the spec
-None.
+- Should a correction that contradicts the answers about other pairs be refused? The ticket says that any
+  verdict can be corrected to any other, but accepting that one would break rule 1 or rule 11. So it's
+  refused, as an answer would be, with a chain of those other answers.
+- How should answers that hold each other in place be corrected? If A ties with B, B with C, and A with C,
+  then any one correction contradicts the other two answers. For now, one has to be struck from a snapshot.
 
 ## Rules that must always hold
-1. The settled order agrees with every answer that was accepted.
+1. The settled order agrees with every answer that was accepted, as it was last corrected.
 2. Nobody is asked a question whose answer follows from earlier answers.
-3. Nobody is asked the same question twice, even after a restart, an undo or a change in the number of
-   places.
-4. An answer is refused just when it contradicts earlier ones. The refusal shows a chain of accepted
-   answers that it conflicts with, and changes nothing.
+3. Nobody is asked the same question twice, even after a restart, an undo, a correction or a change in the
+   number of places.
+4. An answer is refused just when it contradicts earlier ones, and a correction of one just when it
+   contradicts the others. The refusal shows a chain of accepted answers that it conflicts with, and
+   changes nothing.
 5. Nothing that's known is lost or made up, however late an answer comes, whoever settles or leaves,
    and however the number of places changes.
 6. An item's best and worst rank are exactly the best and worst that it could still take.
@@ -18,23 +23,33 @@ None.
    number of places.
 9. Once the ranking is complete, the winners are exactly the items that would rank within the places, at
    those ranks, however the other comparisons came out.
+10. After a correction, nothing is still known that rested only on the old answer, and all that follows
+    from the other answers is still known.
+11. A correction never changes or drops the answer about any other pair.
 
 ## Other rules
 - A removed item's answers still count. If A beat B and B beat C, then A beats C after B has left, and
   a chain may name B. But B doesn't take up a place.
 - A key that comes back is the same item. `put_back` returns it with all that was known of it, and `add`
   refuses the key.
-- An accepted answer can't be taken back, unless the caller strikes it from a snapshot.
-- A question isn't asked again once its answer is struck. Each one that the answer had closed is in
-  `open_questions` again. A snapshot that has no `asked` list only remembers its unanswered questions.
+- An accepted answer can be corrected, but it can't be taken back unless the caller strikes it from a
+  snapshot. A snapshot lists a corrected answer last, as the newest.
+- Only a pair whose own answer was accepted can be corrected, even if its verdict follows from others. Its
+  items may be removed or out of the running. Giving the verdict that's on record changes nothing.
+- Once an answer is corrected, the old verdict is refused like any other contradiction if it comes again.
+- A question isn't asked again once its answer is struck or corrected. Each one that the answer had closed
+  is in `open_questions` again, if it's still needed. A snapshot that has no `asked` list only remembers
+  its unanswered questions.
 - A question isn't asked again once its item is put back, or is back in the running. It's in
   `open_questions` again, and until it's answered it can hold up other items too.
 - Two questions that only differ by items that tie count as the same only while the first is open. If X
   was asked about B, and B leaves, X may be asked about an A that ties with B.
-- A settled item stays settled until it's removed or an answer is undone, but its rank can still move
-  while others are pending.
+- A settled item stays settled until it's removed, or an answer is undone or corrected, but its rank can
+  still move while others are pending.
+- After a correction, as many settled items as can stay settled do, even if their order has changed. Where
+  there's a choice, any of the largest groups may stay.
 - Pending items get their turns in a shuffled order, which is the same for the same calls. Those that
-  an undo has unsettled go first.
+  an undo or a correction has unsettled go first.
 - Each question pairs a pending item with a settled one. So a pending item in the running that has lost
   to all the settled ones in the running gets no question until another has settled, or is back in.
 - A question closes when its answer follows from others, or when one of its items is removed or goes
