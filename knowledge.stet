@@ -30,6 +30,11 @@ pub fn Link.verdict(self) -> Verdict {
 // A tie can be followed either way.
 pub fn Link.reversed(self) -> Link { Link { upper: @lower, lower: @upper, is_tie: @is_tie } }
 
+// Whether it's about these two items, either way round.
+pub fn Link.is_between(self, a: Id, b: Id) -> Bool {
+  (@upper == a and @lower == b) or (@upper == b and @lower == a)
+}
+
 pub type Knowledge {
   // An item's row has the items that it's known to beat or tie, including itself.
   rows: List<BitSet>,
@@ -101,6 +106,13 @@ pub fn Knowledge.contradicts(self, link: Link) -> Bool {
   @verdict(link.upper, link.lower) is some(known) and known != link.verdict()
 }
 
+// Whether an answer about these very items was recorded.
+pub fn Knowledge.has_answer(self, a: Id, b: Id) -> Bool {
+  require a < @size(), b < @size()
+
+  @successors[a].has(b) or @successors[b].has(a)
+}
+
 // Returns as many of these items as are known to be in the order in which they're listed.
 pub fn Knowledge.longest_run(self, ids: [Id]) -> List<Id> {
   var sizes = List.filled(ids.size, 1)  // Of the longest run that starts at each position.
@@ -145,6 +157,32 @@ pub fn Knowledge.learn(edit self, link: Link) -> ignorable BitSet {
   @successors[link.upper].push(link.lower)
   if link.is_tie { @successors[link.lower].push(link.upper) }
   affected
+}
+
+// Returns what would be known if the answer about two items had never been given.
+pub fn Knowledge.without(self, a: Id, b: Id) -> Knowledge {
+  require a < @size(), b < @size()
+
+  links = @links.filter(link => not link.is_between(a, b))
+  var successors = @successors
+  successors[a].retain(id => id != b)
+  successors[b].retain(id => id != a)
+
+  // Any order gives the same rows. But from the bottom up, with each item's nearest first, an
+  // answer seldom adds to more than one row, and one that follows from others is skipped.
+  heights = @rows.map(row => row.count())
+  var rows = List.filled_by(@size(), id => BitSet.of([id])), affected = BitSet.new()
+  for link in links.sorted_by(link => (heights[link.upper], -heights[link.lower])) {
+    if not rows[link.upper].has(link.lower) {
+      connect(edit rows, link.upper, link.lower, edit affected)
+    }
+
+    if link.is_tie and not rows[link.lower].has(link.upper) {
+      connect(edit rows, link.lower, link.upper, edit affected)
+    }
+  }
+
+  Knowledge { rows, links, successors }
 }
 
 // Makes everything that's at least `upper` at least everything that `lower` is.

@@ -31,3 +31,31 @@ test "an answer that's given again is kept once" {
   knowledge = knowing(3, [(0, :beats, 1), (1, :loses_to, 0), (1, :ties, 2), (2, :ties, 1)])
   expect knowledge.links.size == 2
 }
+
+test "without an answer, only what follows from the others is known" {
+  (a, b) = each((1, 3), (3, 1))
+  knowledge = knowing(5, [(0, :beats, 1), (1, :beats, 3), (0, :beats, 2), (2, :ties, 3)])
+  rest = knowledge.without(Id(a), Id(b))
+  expect knowledge.has_answer(Id(a), Id(b)) and not rest.has_answer(Id(a), Id(b))
+  expect rest.verdict(1, 3) is none and rest.verdict(1, 2) is none
+  expect rest.verdict(0, 3) == :beats and not rest.has_answer(0, 3)
+}
+
+type Few = Int where 0 <= it < 6
+
+test "leaving an answer out is the same as never learning it" (
+  answers: List<(Few, Verdict, Few)>,
+  pick: Size,
+) {
+  var knowledge = knowing(6, [])
+  for (first, verdict, second) in answers {
+    link = Link.of(first, verdict, second)
+    if first != second and not knowledge.contradicts(link) { knowledge.learn(link) }
+  }
+
+  var links = copy knowledge.links
+  if links.is_empty() { return }
+  struck = links.remove(pick % links.size)
+  expect knowledge.without(struck.upper, struck.lower)
+    == knowing(6, links.map(link => (link.upper, link.verdict(), link.lower)))
+}
