@@ -8,7 +8,7 @@ import bytes { Bytes }
 import json { Json }
 import ./board { Board }
 import ./chains
-import ./knowledge { Id, Link }
+import ./knowledge { Id, Knowledge, Link }
 import ./questions { Pair, Questions }
 
 const no_limit = Size.largest()
@@ -58,6 +58,8 @@ pub type Refusal<K: Owned> =
   // The fewest accepted answers that rule the new one out. They lead from the better of its two
   // items down to the other, so each verdict is `:beats` or `:ties`.
   | contradicts(List<Answer<K>>)
+  // No answer about these two items was accepted, so there's none to correct.
+  | never_answered(K, K)
 
 Answer<K: Owned + Shown> is Shown {
   fn text(self) -> Text { "{@first} {@verdict.name.replace("_", " ")} {@second}" }
@@ -72,6 +74,7 @@ Refusal<K: Owned + Shown> is Shown {
       :contradicts(chain) => {
         "it contradicts earlier answers: {chain.map(answer => "{answer}").join(", ")}"
       }
+      :never_answered(first, second) => "there's no answer about {first} and {second} to correct"
     }
   }
 }
@@ -89,13 +92,13 @@ pub type Ranking<K: Key + Copy + Owned> {
   claim every pair in @questions.asked { pair.item < @keys.size and pair.pivot < @keys.size }
   claim every link in @board.knowledge.links { link.upper != link.lower }
   claim @questions.is_valid(@board.knowledge)
-  // An answer that's accepted holds for good.
-  claim every pub method { @keeps_verdicts(old self) }
-  // Items only come and go when the caller says so, and one that has settled stays settled.
+  // An answer that's accepted holds until an answer is corrected.
+  claim every pub method except [correct] { @keeps_verdicts(old self) }
+  // Items only come and go when the caller says so, and only a correction unsettles one.
   claim every pub method except [add, remove, put_back] { @has_same_items(old self) }
-  claim every pub method { @keeps_settled(old self) }
-  // Only `answer` records an answer, and none is forgotten.
-  claim every pub method except [answer] { @has_same_answers(old self) }
+  claim every pub method except [correct] { @keeps_settled(old self) }
+  // Only `answer` records an answer, only `correct` replaces one, and none is forgotten.
+  claim every pub method except [answer, correct] { @has_same_answers(old self) }
   // Only `ask` asks a question, and none is forgotten.
   claim every pub method except [ask] { @has_same_questions(old self) }
   // Only `set_places` changes the number of places.
@@ -108,7 +111,7 @@ pub fn Ranking.new() -> Ranking<K> {
   claim every a: K, b: K { not result.was_asked(a, b) }
   claim every a: K, said: Verdict, b: K { not result.was_answered(a, said, b) }
 
-  board = Board.new()
+  board = Board.new(Knowledge.new())
   Ranking { keys: [], ids: Map(), questions: Questions.of([], board.knowledge), board }
 }
 
@@ -311,6 +314,23 @@ pub fn Ranking.answer(edit self, first: K, verdict: Verdict, second: K) fails Re
   proof questions.closed_stay_closed(@questions.asked, old @board.knowledge, @board.knowledge)
 }
 
+// Replaces the answer that was accepted about two items, whichever way round either is given,
+// unless the new verdict contradicts the answers about other pairs. As many settled items as can
+// stay settled do, and questions that the old answer had closed are open again if they're still
+// needed.
+pub fn Ranking.correct(edit self, first: K, verdict: Verdict, second: K) fails Refusal<K> {
+  (a, b) = (@id_of(first), @id_of(second))
+  if a == b { fail :compared_with_itself(first) }
+  if not @board.knowledge.has_answer(a, b) { fail :never_answered(first, second) }
+  if @board.knowledge.verdict(a, b) == verdict { return }
+
+  // It's tried on a copy of the other answers, so that a refusal changes nothing.
+  var others = @other_answers(a, b)
+  others.answer(first, verdict, second)
+  @board = @board.revised(others.board.knowledge)
+  @questions.reopen(@board.knowledge)
+}
+
 // Returns how the first item compares with the second, if that follows from the answers so far.
 pub fn Ranking.verdict(self, first: K, second: K) -> Verdict? {
   claim never panics
@@ -424,6 +444,14 @@ fn Ranking.register(edit self, take key: K) -> Id fails Refusal<K> {
   @ids[key] = id
   @keys.push(key)
   id
+}
+
+// A ranking with all the answers but the one about these two items, and none of the items in it.
+fn Ranking.other_answers(self, a: Id, b: Id) -> Ranking<K> {
+  require a < @keys.size, b < @keys.size
+
+  board = Board.new(@board.knowledge.without(a, b))
+  Ranking { keys: @keys, ids: @ids, questions: Questions.of([], board.knowledge), board }
 }
 
 fn Ranking.keys_of(self, ids: [Id]) -> List<K> { ids.map(id => @keys[id]) }

@@ -63,6 +63,7 @@ test "a refusal reads as a sentence" {
   others: List<Refusal<Char>> = [:already_added('a'), :never_added('b'), :compared_with_itself('c')]
   expect others.map(other => "{other}")
     == ["a has been added before", "b was never added", "c can't be compared with itself"]
+  expect "{Refusal<Char>.never_answered('a', 'b')}" == "there's no answer about a and b to correct"
 }
 
 // Writes the order like "a bc d", where b and c tie.

@@ -32,14 +32,9 @@ pub type Board {
     every other in old @settled { not @pending.has(other) }
   }
 
-pub fn Board.new() -> Board {
-  Board {
-    knowledge: Knowledge.new(),
-    settled: [],
-    pending: [],
-    present: BitSet.new(),
-    cutoff: none,
-  }
+// A board that no item has entered yet.
+pub fn Board.new(take knowledge: Knowledge) -> Board {
+  Board { knowledge, settled: [], pending: [], present: BitSet.new(), cutoff: none }
 }
 
 pub fn Board.has(self, id: Id) -> Bool { @present.has(id) }
@@ -124,6 +119,20 @@ pub fn Board.entry_order(self, ids: [Id]) -> List<Id> {
 
   kept = BitSet.of(@knowledge.longest_run(ids))
   ids.sorted_by(id => if kept.has(id) { (false, u64(0)) } else { (true, splitmix.mix(u64(id))) })
+}
+
+// The same items and places, once an answer has been corrected. The settled items may be in another
+// order now, so they're sorted again to find the most that can stay settled.
+pub fn Board.revised(self, take knowledge: Knowledge) -> Board {
+  require knowledge.size() == @knowledge.size()
+
+  var board = Board.new(knowledge)
+  for id in board.entry_order(board.knowledge.best_first(@settled)) + @pending {
+    board.enter_at(id, board.pending.size)
+  }
+
+  board.set_places(@places())
+  board
 }
 
 // What's known of the item is kept, since other items' bounds may rest on it.

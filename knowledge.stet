@@ -113,6 +113,9 @@ pub fn Knowledge.has_answer(self, a: Id, b: Id) -> Bool {
   @successors[a].has(b) or @successors[b].has(a)
 }
 
+// Sorts items so that each comes before all that it's known to beat.
+pub fn Knowledge.best_first(self, ids: [Id]) -> List<Id> { ids.sorted_by(id => -@rows[id].count()) }
+
 // Returns as many of these items as are known to be in the order in which they're listed.
 pub fn Knowledge.longest_run(self, ids: [Id]) -> List<Id> {
   var sizes = List.filled(ids.size, 1)  // Of the longest run that starts at each position.

@@ -150,6 +150,11 @@ pub fn Questions.drop_known(edit self, knowledge: Knowledge) {
   @unanswered.retain(pair => not knowledge.is_known(pair.item, pair.pivot))
 }
 
+// Looks again at every question, since one that was closed may not be known after a correction.
+pub fn Questions.reopen(edit self, knowledge: Knowledge) {
+  @unanswered = @asked.filter(pair => not knowledge.is_known(pair.item, pair.pivot))
+}
+
 // Items that tie can stand in for each other, so two different pairs may have to get one answer.
 fn is_same_question(knowledge: Knowledge, a: Pair, b: Pair) -> Bool {
   (knowledge.ties(a.item, b.item) and knowledge.ties(a.pivot, b.pivot))

@@ -1,0 +1,125 @@
+// A judge presses the wrong button, and the organizer corrects the answer.
+import askrank { Answer, Question, Ranking, Ranks, Snapshot, Verdict }
+import json
+
+// Each letter is an item, and each word is an answer, so "AB" says that A beats B.
+fn judged(letters: Str, wins: Str) -> Ranking<Text> {
+  var ranking = Ranking<Text>.new()
+  for letter in letters.chars { ranking.add("{letter}") }
+  for word in wins.words() { ranking.answer(word[..1], :beats, word[1..]) }
+  ranking
+}
+
+fn question(first: Text, second: Text) -> Question<Text> { Question { first, second } }
+
+fn win(first: Text, second: Text) -> Answer<Text> { Answer { first, verdict: :beats, second } }
+
+// Writes tiers like "A BC D", where B and C tie.
+fn spelled(tiers: [List<Text>]) -> Text { tiers.map(tier => tier.join("")).join(" ") }
+
+test "an answer is corrected to each verdict in turn, either way round" {
+  var ranking = judged("AB", "AB")
+  ranking.correct("B", :beats, "A")
+  expect spelled(ranking.order()) == "B A" and ranking.is_complete()
+  ranking.correct("A", :ties, "B")
+  expect spelled(ranking.order()) == "AB"
+  ranking.correct("B", :loses_to, "A")
+  expect spelled(ranking.order()) == "A B" and ranking.snapshot().answers == [win("A", "B")]
+}
+
+test "what rested on the old answer is no longer known, and is asked" {
+  var ranking = judged("ABC", "AB BC")
+  ranking.correct("C", :beats, "B")
+  expect ranking.verdict("A", "C") is none and not ranking.is_complete()
+  expect ranking.ranks(each("A", "C")) == Ranks { best: 1, worst: 2 }
+  expect ranking.ranks("B") == Ranks { best: 3, worst: 3 }
+  expect ranking.ask() == [question("C", "A")]
+  ranking.answer("C", :beats, "A")
+  expect spelled(ranking.order()) == "C A B"
+  saved = json.encode(ranking.snapshot())
+  expect spelled(Ranking.restore(json.decode<Snapshot<Text>>(saved)).order()) == "C A B"
+}
+
+test "a question that the old answer had closed is open again, and isn't asked again" {
+  var ranking = judged("ABC", "")
+  expect ranking.ask() == [question("C", "A"), question("B", "A")]
+  ranking.answer("A", :beats, "B")
+  ranking.answer("B", :beats, "C")
+  expect ranking.open_questions() == []
+  ranking.correct("C", :beats, "B")
+  expect ranking.open_questions() == [question("C", "A")] and ranking.ask() == []
+}
+
+test "an item that's out of the running comes back and wins a place" {
+  var ranking = judged("ABCD", "")
+  ranking.set_places(2)
+  for (first, second) in [("A", "B"), ("B", "C"), ("B", "D")] {
+    ranking.answer(first, :beats, second)
+  }
+
+  expect spelled(ranking.winners()) == "A B" and not ranking.in_running().has("D")
+  ranking.correct("D", :beats, "B")
+  expect ranking.in_running() == ["A", "D"] and ranking.places() == 2
+  expect ranking.winners() == [] and not ranking.is_complete()
+  expect ranking.ask() == [question("D", "A")]
+  ranking.answer("A", :beats, "D")
+  expect spelled(ranking.winners()) == "A D" and ranking.is_complete()
+}
+
+test "an answer about a removed item is corrected, and the item stays out" {
+  var ranking = judged("ABC", "AB BC")
+  ranking.remove("B")
+  ranking.correct("B", :ties, "C")
+  expect not ranking.has("B") and spelled(ranking.order()) == "A C"
+  expect ranking.put_back("B") and spelled(ranking.order()) == "A BC"
+}
+
+test "what also follows from other answers is still known" {
+  var ranking = judged("ABCD", "AB BD AC CD")
+  ranking.correct("D", :beats, "B")
+  expect ranking.verdict("A", "D") == :beats and ranking.verdict("C", "B") == :beats
+  expect spelled(ranking.order()) == "A C D B" and ranking.is_complete()
+}
+
+test "a correction that's refused, or gives the verdict on record, changes nothing" {
+  var ranking = judged("ABCD", "AB BC")
+  before = ranking.snapshot()
+  match each(0..5) {
+    0 => expect ranking.correct("A", :beats, "C") fails :never_answered("A", "C")
+    1 => expect ranking.correct("D", :beats, "A") fails :never_answered("D", "A")
+    2 => expect ranking.correct("A", :beats, "Z") fails :never_added("Z")
+    3 => expect ranking.correct("A", :ties, "A") fails :compared_with_itself("A")
+    else => ranking.correct("B", :loses_to, "A")
+  }
+
+  expect ranking.snapshot() == before
+}
+
+test "a correction that contradicts other answers is refused with a chain of those" {
+  var ranking = judged("ABC", "AC AB BC")
+  before = ranking
+  expect ranking.correct("C", each(Verdict.beats, Verdict.ties), "A") fails :contradicts([
+    Answer { first: "A", verdict: :beats, second: "B" },
+    Answer { first: "B", verdict: :beats, second: "C" },
+  ])
+  expect ranking == before
+
+  // Once one of those is corrected, it's accepted.
+  ranking.correct("C", :beats, "B")
+  ranking.correct("C", :beats, "A")
+  expect spelled(ranking.order()) == "C A B"
+}
+
+test "the old verdict is refused if it comes again" {
+  var ranking = judged("AB", "AB")
+  ranking.correct("B", :beats, "A")
+  expect ranking.answer("A", :beats, "B") fails :contradicts(_)
+  expect spelled(ranking.order()) == "B A"
+}
+
+test "two settled items that change places both stay settled, ahead of a pending one" {
+  var ranking = judged("ABCX", "AB BC AC XC")
+  expect ranking.pending() == ["X"]
+  ranking.correct("B", :beats, "A")
+  expect spelled(ranking.order()) == "B A C" and ranking.pending() == ["X"]
+}
