@@ -116,6 +116,8 @@ type Step =
   | undo(u8)  // Strikes an answer from a snapshot, and restores that.
   | volunteer(Item, Verdict, Item)
   | reply(u8, Verdict)  // To any question that was ever asked, so it may be late or a repeat.
+  | correct(Item, Verdict, Item)
+  | recant(u8, Verdict)  // Corrects one of the accepted answers.
 
 type Trial { ranking: Ranking<Int> = Ranking<Int>.new(), model: Model = Model {} }
 
@@ -155,9 +157,21 @@ fn Trial.run(edit self, step: Step) {
         @model.asked[@model.asked.size - 1 - Int(pick) % @model.asked.size]
       @answer(first, verdict, second)
     }
+    :correct(first, verdict, second) => @correct(first, verdict, second)
+    :recant(pick, verdict) => if not @model.accepted.is_empty() {
+      Answer { first, second, .. } = @model.accepted[Int(pick) % @model.accepted.size]
+      @correct(first, verdict, second)
+    }
   }
 
-  expect step is :undo(_) or not settled_before.any(item => @ranking.pending().has(item))
+  // No step unsettles more items than it has to.
+  unsettled = settled_before.count(item => @ranking.pending().has(item))
+  if step is :undo(_) | :correct(_, _, _) | :recant(_, _) {
+    expect settled_before.size - unsettled == @model.most_in_order(settled_before)
+  } else {
+    expect unsettled == 0
+  }
+
   @check_order()
   @check_items()
   @check_places()
@@ -172,10 +186,38 @@ fn Trial.undo(edit self, pick: u8) {
   @ranking = Ranking.restore(snapshot)
   @model.accepted.retain(answer => answer != struck and answer != turned(struck))
   @model.worlds = worlds_that_fit(all_worlds, @model.accepted)
+}
 
-  // It unsettles no more items than it has to.
-  expect snapshot.settled.count(item => not @ranking.pending().has(item))
-    == @model.most_in_order(snapshot.settled)
+fn Trial.correct(edit self, first: Int, verdict: Verdict, second: Int) {
+  before = @ranking
+  answer = Answer { first, verdict, second }
+  others = @model.accepted.filter(
+    other => [other.first, other.second].sorted() != [first, second].sorted()
+  )
+  worlds = worlds_that_fit(all_worlds, others + [answer])
+  if not @model.added.has(first) or not @model.added.has(second) {
+    expect @ranking.correct(first, verdict, second) fails :never_added(_)
+  } else if first == second {
+    expect @ranking.correct(first, verdict, second) fails :compared_with_itself(_)
+  } else if others == @model.accepted {
+    expect @ranking.correct(first, verdict, second) fails :never_answered(_, _)
+  } else if @model.was_accepted(answer) {
+    @ranking.correct(first, verdict, second)
+  } else {
+    @ranking.correct(first, verdict, second) catch :contradicts(chain) {
+      expect worlds.is_empty() and @ranking == before
+      expect chain.all(link => others.has(link) or others.has(turned(link)))
+      expect worlds_that_fit(all_worlds, chain + [answer]).is_empty()
+      return
+    }
+
+    expect not worlds.is_empty()
+    @model.worlds = worlds
+    @model.accepted = others + [answer]
+    return
+  }
+
+  expect @ranking == before
 }
 
 fn Trial.ask(edit self, limit: Size, crowding: Size) {
@@ -339,6 +381,32 @@ test "long sessions give the model's results" {
         11 => :undo(u8(item))
         12..=13 => :reply(u8(item), verdict)
         else => :set_places(Places.of(rng.below(6) - 1))
+      })
+    }
+
+    trial.finish()
+  }
+}
+
+// The sessions above seldom have enough answers for a correction to contradict the others.
+test "sessions with many corrections give the model's results" {
+  set_time_limit(120s)
+  for seed in 0..300 {
+    var rng = random.new(u64(seed)), trial = Trial {}
+    for item in 0..item_count { trial.run(:add(item)) }
+    for _ in 0..40 {
+      (item, other) = (Item(rng.below(item_count)), Item(rng.below(item_count)))
+      verdict = Verdict.all[rng.below(3)]
+      trial.run(match rng.below(16) {
+        0 => :remove(item)
+        1..=2 => :put_back(item)
+        3..=4 => :ask(item, other)
+        5 => :volunteer(item, verdict, other)
+        6..=7 => :reply(u8(item), verdict)
+        8 => :restart
+        9 => :set_places(Places.of(rng.below(6) - 1))
+        10..=11 => :correct(item, verdict, other)
+        else => :recant(u8(rng.below(256)), verdict)
       })
     }
 
