@@ -26,6 +26,7 @@ LIMITS = {
     # These have to handle every answer, or every pair.
     "r.set_places(3)": 16 * 2,
     "r.snapshot()": 16 * 2,
+    "r.correct(1, :beats, 0)": 16 * 2,
     "Ranking.restore(r.snapshot())": 16 * 6,
 }
 

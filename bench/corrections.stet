@@ -1,0 +1,58 @@
+// Times corrections in a full ranking of as many items as its argument says. The smaller number is
+// the better item.
+import askrank { Ranking }
+import random
+
+fn shuffled(item_count: Size) -> Ranking<Int> {
+  var items = List.filled_by(item_count, i => i), rng = random.new(1), ranking = Ranking<Int>.new()
+  rng.shuffle(edit items)
+  for item in items { ranking.add(item) }
+  ranking
+}
+
+fn as_asked(item_count: Size) -> Ranking<Int> {
+  var ranking = shuffled(item_count)
+  while not ranking.is_complete() {
+    for question in ranking.ask() {
+      (a, b) = (question.first, question.second)
+      ranking.answer(min(a, b), :beats, max(a, b))
+    }
+  }
+
+  ranking
+}
+
+// The farthest pairs are answered first, so no answer follows from those before it.
+fn every_pair(item_count: Size) -> Ranking<Int> {
+  var ranking = shuffled(item_count)
+  for gap in reverse 1..item_count {
+    for item in gap..item_count { ranking.answer(item - gap, :beats, item) }
+  }
+
+  ranking
+}
+
+// It swaps neighbors, since only an answer of their own can have put them in order.
+fn measure(name: Str, take ranking: Ranking<Int>, item_count: Size) {
+  ranking.set_places(item_count)
+  var longest = 0s
+  for item in [0, item_count / 2, item_count - 2] {
+    start = Clock.monotonic()
+    ranking.correct(item + 1, :beats, item)
+    longest = max(longest, Clock.monotonic() - start)
+    if ranking.verdict(item + 1, item) != :beats { panic("it wasn't corrected") }
+  }
+
+  Console.print("{item_count} items, {name}: {longest.ms()} ms at most")
+}
+
+fn main() -> u8 {
+  if Env.args() is [arg] and Size.of(arg.to_int() else -1) is some(item_count) and item_count >= 6 {
+    measure("as asked", as_asked(item_count), item_count)
+    measure("every pair answered", every_pair(item_count), item_count)
+    return 0
+  }
+
+  Log.line("give a number of items, from 6 up")
+  2
+}
