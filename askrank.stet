@@ -319,13 +319,58 @@ pub fn Ranking.answer(edit self, first: K, verdict: Verdict, second: K) fails Re
 // stay settled do, and questions that the old answer had closed are open again if they're still
 // needed.
 pub fn Ranking.correct(edit self, first: K, verdict: Verdict, second: K) fails Refusal<K> {
-  (a, b) = (@id_of(first), @id_of(second))
-  if a == b { fail :compared_with_itself(first) }
-  if not @board.knowledge.has_answer(a, b) { fail :never_answered(first, second) }
-  if @board.knowledge.verdict(a, b) == verdict { return }
+  spec are_added = old @ids.has(first) and old @ids.has(second)
+  spec has_answer = (old self).has_answer(first, second)
+
+  claim never panics
+  claim (succeeds or fails :contradicts(_)) == has_answer
+  claim (fails :never_answered(_, _)) == (are_added and first != second and not has_answer)
+  claim if fails { identical(self, old self) }
+  claim if (old self).was_answered(first, verdict, second) {
+    succeeds and identical(self, old self)
+  }
+
+  // The new answer takes the old one's place, and no other is changed or dropped.
+  claim if succeeds {
+    every said: Verdict { @was_answered(first, said, second) == (said == verdict) }
+  }
+
+  claim every a: K, said: Verdict, b: K {
+    is_same_pair(a, b, first, second)
+      or @was_answered(a, said, b) == (old self).was_answered(a, said, b)
+  }
+
+  // The old answer no longer rules out any outcome, and each of the others still does. So by the
+  // claims of `verdict`, what's known is just what follows from those and the new one.
+  claim every places: List<Int> {
+    if succeeds {
+      @allows(places)
+        == ((old self).others_allow(places, first, second)
+          and @verdict_in(places, first, second) == verdict)
+    }
+  } by {
+    if places.size >= @keys.size { allows_what_fits(self, places) }
+  }
+
+  // A contradiction is refused with a shortest chain of other answers, which rules it out by
+  // itself.
+  claim if fails :contradicts(chain) {
+    @is_shortest_detour(chain, first, second) or @is_shortest_detour(chain, second, first)
+  }
+
+  claim if fails :contradicts(chain) {
+    every places: List<Int> {
+      if @fits(places, chain) { @verdict_in(places, first, second) != verdict }
+    }
+  }
+
+  (one, other) = (@id_of(first), @id_of(second))
+  if one == other { fail :compared_with_itself(first) }
+  if not @board.knowledge.has_answer(one, other) { fail :never_answered(first, second) }
+  if @board.knowledge.verdict(one, other) == verdict { return }
 
   // It's tried on a copy of the other answers, so that a refusal changes nothing.
-  var others = @other_answers(a, b)
+  var others = @other_answers(one, other)
   others.answer(first, verdict, second)
   @board = @board.revised(others.board.knowledge)
   @questions.reopen(@board.knowledge)
@@ -449,6 +494,22 @@ fn Ranking.register(edit self, take key: K) -> Id fails Refusal<K> {
 // A ranking with all the answers but the one about these two items, and none of the items in it.
 fn Ranking.other_answers(self, a: Id, b: Id) -> Ranking<K> {
   require a < @keys.size, b < @keys.size
+  spec first = @keys[a]
+  spec second = @keys[b]
+
+  claim result.keys == @keys and identical(result.ids, @ids)
+  claim result.has_all_but(self, first, second)
+  claim every chain: List<Answer<K>> {
+    (if result.is_shortest_chain(chain, first, second) {
+      @is_shortest_detour(chain, first, second)
+    })
+      and if result.is_shortest_chain(chain, second, first) {
+        @is_shortest_detour(chain, second, first)
+      }
+  } by {
+    chain_is_detour(self, result, chain, first, second)
+    chain_is_detour(self, result, chain, second, first)
+  }
 
   board = Board.new(@board.knowledge.without(a, b))
   Ranking { keys: @keys, ids: @ids, questions: Questions.of([], board.knowledge), board }

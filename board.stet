@@ -125,9 +125,17 @@ pub fn Board.entry_order(self, ids: [Id]) -> List<Id> {
 // order now, so they're sorted again to find the most that can stay settled.
 pub fn Board.revised(self, take knowledge: Knowledge) -> Board {
   require knowledge.size() == @knowledge.size()
+  claim identical(result.knowledge, knowledge) and result.places() == @places()
+  claim every id: Id { result.has(id) == @has(id) }
 
   var board = Board.new(knowledge)
-  for id in board.entry_order(board.knowledge.best_first(@settled)) + @pending {
+  ids = board.entry_order(board.knowledge.best_first(@settled)) + @pending
+  proof lists_each_once(self)
+  prove every id: Id { ids.count_of(id) == Int(@has(id)) }
+  for at, id in ids {
+    invariant identical(board.knowledge, old knowledge)
+    invariant every other: Id { board.has(other) == ids[..at].has(other) }
+
     board.enter_at(id, board.pending.size)
   }
 

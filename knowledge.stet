@@ -114,7 +114,12 @@ pub fn Knowledge.has_answer(self, a: Id, b: Id) -> Bool {
 }
 
 // Sorts items so that each comes before all that it's known to beat.
-pub fn Knowledge.best_first(self, ids: [Id]) -> List<Id> { ids.sorted_by(id => -@rows[id].count()) }
+pub fn Knowledge.best_first(self, ids: [Id]) -> List<Id> {
+  require every id in ids { id < @size() }
+  claim is_permutation(result, ids)
+
+  ids.sorted_by(id => -@rows[id].count())
+}
 
 // Returns as many of these items as are known to be in the order in which they're listed.
 pub fn Knowledge.longest_run(self, ids: [Id]) -> List<Id> {
@@ -165,6 +170,10 @@ pub fn Knowledge.learn(edit self, link: Link) -> ignorable BitSet {
 // Returns what would be known if the answer about two items had never been given.
 pub fn Knowledge.without(self, a: Id, b: Id) -> Knowledge {
   require a < @size(), b < @size()
+  claim result.size() == @size()
+  claim every link: Link {
+    result.links.has(link) == (@links.has(link) and not link.is_between(a, b))
+  }
 
   links = @links.filter(link => not link.is_between(a, b))
   var successors = @successors
@@ -175,13 +184,18 @@ pub fn Knowledge.without(self, a: Id, b: Id) -> Knowledge {
   // answer seldom adds to more than one row, and one that follows from others is skipped.
   heights = @rows.map(row => row.count())
   var rows = List.filled_by(@size(), id => BitSet.of([id])), affected = BitSet.new()
-  for link in links.sorted_by(link => (heights[link.upper], -heights[link.lower])) {
-    if not rows[link.upper].has(link.lower) {
-      connect(edit rows, link.upper, link.lower, edit affected)
+  sorted = links.sorted_by(link => (heights[link.upper], -heights[link.lower]))
+  for at, link in sorted {
+    invariant rows.size == @size() and is_closed(rows) and is_part_of(rows, @rows)
+    invariant every done in sorted[..at] { has(rows, done.upper, done.lower) }
+    invariant every places: List<Int> {
+      if places.size >= rows.size and fits_all(places, links) { is_true_of(rows, places) }
     }
 
-    if link.is_tie and not rows[link.lower].has(link.upper) {
-      connect(edit rows, link.lower, link.upper, edit affected)
+    prove links.has(link) and knows(@rows, link)
+    if not rows[link.upper].has(link.lower) {
+      connect(edit rows, link.upper, link.lower, edit affected)
+      if link.is_tie { connect(edit rows, link.lower, link.upper, edit affected) }
     }
   }
 
@@ -245,6 +259,13 @@ spec fn is_closed(rows: [BitSet]) -> Bool {
 
 spec fn knows(rows: [BitSet], link: Link) -> Bool {
   has(rows, link.upper, link.lower) and has(rows, link.lower, link.upper) == link.is_tie
+}
+
+// Each pair that's known has the verdict that it has in `whole`.
+spec fn is_part_of(rows: [BitSet], whole: [BitSet]) -> Bool {
+  every a: Id, b: Id {
+    if has(rows, a, b) { has(whole, a, b) and has(rows, b, a) == has(whole, b, a) }
+  }
 }
 
 spec fn affected_all(before: [BitSet], after: [BitSet], affected: BitSet) -> Bool {

@@ -68,11 +68,22 @@ pub spec fn are_distinct<K: Key + Copy + Owned>(list: [Question<K>]) -> Bool {
   }
 }
 
-// Whether `answer` has accepted this, either way round.
+// Whether this answer is on record, either way round.
 pub spec fn Ranking.was_answered(self, first: K, verdict: Verdict, second: K) -> Bool {
   @ids.get(first) is some(a)
     and @ids.get(second) is some(b)
     and @board.knowledge.was_told(a, verdict, b)
+}
+
+// Whether an answer about these very items was accepted, whatever it said.
+pub spec fn Ranking.has_answer(self, first: K, second: K) -> Bool {
+  @was_answered(first, :beats, second)
+    or @was_answered(first, :ties, second)
+    or @was_answered(first, :loses_to, second)
+}
+
+pub spec fn is_same_pair<K: Key + Copy + Owned>(a: K, b: K, first: K, second: K) -> Bool {
+  (a == first and b == second) or (a == second and b == first)
 }
 
 pub spec fn opposite(verdict: Verdict) -> Verdict {
@@ -91,6 +102,15 @@ pub spec fn Ranking.verdict_in(self, places: [Int], first: K, second: K) -> Verd
 
 // Whether an outcome fits every answer that was accepted.
 pub spec fn Ranking.allows(self, places: [Int]) -> Bool { @board.knowledge.allows(places) }
+
+// The same, leaving out the answer about these two items.
+pub spec fn Ranking.others_allow(self, places: [Int], first: K, second: K) -> Bool {
+  places.size >= @keys.size and every a: K, said: Verdict, b: K {
+    if @was_answered(a, said, b) and not is_same_pair(a, b, first, second) {
+      @verdict_in(places, a, b) == said
+    }
+  }
+}
 
 pub spec fn Ranking.could_be(self, first: K, verdict: Verdict, second: K) -> Bool {
   any places: List<Int> {
@@ -119,6 +139,19 @@ pub spec fn Ranking.is_shortest_chain(self, chain: [Answer<K>], upper: K, lower:
   opaque
   @is_chain(chain, upper, lower) and every other: List<Answer<K>> {
     if @is_chain(other, upper, lower) { chain.size <= other.size }
+  }
+}
+
+// A chain that doesn't use the answer about its own two ends.
+pub spec fn Ranking.is_detour(self, chain: [Answer<K>], upper: K, lower: K) -> Bool {
+  @is_chain(chain, upper, lower)
+    and every answer in chain { not is_same_pair(answer.first, answer.second, upper, lower) }
+}
+
+pub spec fn Ranking.is_shortest_detour(self, chain: [Answer<K>], upper: K, lower: K) -> Bool {
+  opaque
+  @is_detour(chain, upper, lower) and every other: List<Answer<K>> {
+    if @is_detour(other, upper, lower) { chain.size <= other.size }
   }
 }
 
@@ -168,6 +201,14 @@ pub spec fn Ranking.has_same_items(self, other: Ranking<K>) -> Bool {
 
 pub spec fn Ranking.has_same_questions(self, other: Ranking<K>) -> Bool {
   every a: K, b: K { @was_asked(a, b) == other.was_asked(a, b) }
+}
+
+// Whether it has just the answers that `whole` has about the other pairs.
+spec fn Ranking.has_all_but(self, whole: Ranking<K>, first: K, second: K) -> Bool {
+  every a: K, said: Verdict, b: K {
+    @was_answered(a, said, b)
+      == (whole.was_answered(a, said, b) and not is_same_pair(a, b, first, second))
+  }
 }
 
 pub spec fn Ranking.has_same_answers(self, other: Ranking<K>) -> Bool {

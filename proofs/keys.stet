@@ -34,6 +34,24 @@ proof fn chain_has_links<K: Key + Copy + Owned>(
   prove chains.is_chain(ranking.board.knowledge, links, upper, lower)
 }
 
+// The chains that are left when an answer is taken out are just the detours around it.
+proof fn chain_is_detour<K: Key + Copy + Owned>(
+  whole: Ranking<K>,
+  others: Ranking<K>,
+  chain: [Answer<K>],
+  upper: K,
+  lower: K,
+) {
+  require others.has_all_but(whole, upper, lower)
+  claim if others.is_shortest_chain(chain, upper, lower) {
+    whole.is_shortest_detour(chain, upper, lower)
+  }
+
+  prove every other: List<Answer<K>> {
+    if whole.is_detour(other, upper, lower) { others.is_chain(other, upper, lower) }
+  }
+}
+
 // Any outcome that fits a chain gives its two ends the verdict that's known of them.
 proof fn chain_forces_verdict<K: Key + Copy + Owned>(
   ranking: Ranking<K>,
