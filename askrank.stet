@@ -507,6 +507,7 @@ fn Ranking.other_answers(self, a: Id, b: Id) -> Ranking<K> {
         @is_shortest_detour(chain, second, first)
       }
   } by {
+    // The chain may lead either way.
     chain_is_detour(self, result, chain, first, second)
     chain_is_detour(self, result, chain, second, first)
   }
