@@ -61,8 +61,45 @@ fn main() {
 
 All that tie for the last place win, so there may be more winners than places. The other items may
 stay pending for good, and answers about them are still accepted or refused as usual. An item is back
-in the running if a better one is removed, an answer is undone or the number is raised, and
-`set_places(none)` carries on to a full order.
+in the running if a better one is removed, an answer is corrected or undone, or the number is raised,
+and `set_places(none)` carries on to a full order.
+
+## Correcting a mistaken answer
+
+`correct` takes the same arguments as `answer`. Its verdict replaces the one that was accepted about
+those two items, either way round, even if they've been removed or are out of the running.
+
+```stet
+import local/askrank { Ranking }
+
+fn main() {
+  var essays = Ranking<Text>.new()
+  for title in ["Tides", "Moths", "Salt"] { essays.add(title) }
+  essays.answer("Tides", :beats, "Moths")
+  essays.answer("Moths", :beats, "Salt")  // The judge pressed the wrong button.
+
+  essays.correct("Salt", :beats, "Moths")
+  for question in essays.ask() {
+    Console.print("{question.first} or {question.second}?")  // Salt or Tides?
+  }
+
+  // Prints "there's no answer about Tides and Salt to correct".
+  essays.correct("Tides", :beats, "Salt") catch refusal { Console.print("{refusal}") }
+}
+```
+
+What rested only on the old answer is no longer known, so settled items may be pending again, though as
+many as can stay settled do. Questions that it had closed are back in `open_questions` if they're still
+needed, and `ask` won't repeat them. Giving the verdict that's on record changes nothing.
+
+- It fails with `:never_answered(first, second)` if no answer about those two items was accepted, even
+  if their verdict follows from others.
+- It never changes another pair's answer, so it fails with `:contradicts(chain)` if those rule the new
+  verdict out. One of the answers in the chain must be wrong too, so correct that first. If they hold
+  each other in place, as three answers that three items all tie do, undo one as shown below.
+
+In a full ranking of 1,000 items, a correction takes about 3 ms, or 40 ms if every pair has been answered
+(bench/corrections.stet). With 10,000 it takes about half a second.
 
 ## The calls
 
@@ -76,6 +113,7 @@ can be anything that a Map's can.
 | `ask(limit, crowding)` | Returns new questions, at most one for each pending item in the running. Both arguments are optional. Call it again after any change. |
 | `open_questions()` | Lists the questions that were asked and still need an answer, and whose items are both in the running. Use it to reassign a lost one, or to cancel those that have dropped off. |
 | `answer(a, verdict, b)` | Takes `:beats`, `:ties` or `:loses_to` for any two items, asked for or not. It fails with `:contradicts(chain)` if earlier answers rule it out. |
+| `correct(a, verdict, b)` | Replaces the answer that was accepted about two items. It fails with `:never_answered(a, b)` if there's none, and `:contradicts(chain)` if the other answers rule it out. |
 | `order()` | Returns the settled items, best first, as lists of those that tie. |
 | `winners()` | Returns the places that are decided so far, grouped in the same way. It starts at rank 1, and stops at the first place that isn't decided or doesn't matter. |
 | `in_running()` | Lists the items in the running, in the order that they were added. |
@@ -88,14 +126,14 @@ can be anything that a Map's can.
 
 `json` and `bytes` can also write and read a `Question` or an `Answer` by itself.
 
-To undo a mistaken answer, strike it from a snapshot's `answers` and restore that. Look for it by its
-two items, in either order, since the snapshot may have turned it around: "a loses to b" is kept as
-"b beats a". Any question that it had closed, including its own, is then in `open_questions` again
+To undo an answer and put none in its place, strike it from a snapshot's `answers` and restore that. Look
+for it by its two items, in either order, since the snapshot may have turned it around: "a loses to b" is
+kept as "b beats a". Any question that it had closed, including its own, is then in `open_questions` again
 while its items are in the running, and `ask` won't repeat it.
 
-**If `ask` returns nothing and the ranking isn't complete, it's waiting for `open_questions`.** After an
-undo or a `put_back`, or when an item is back in the running, those can include questions that no judge
-has any more, so hand them out again.
+**If `ask` returns nothing and the ranking isn't complete, it's waiting for `open_questions`.** After a
+correction, an undo or a `put_back`, or when an item is back in the running, those can include questions
+that no judge has any more, so hand them out again.
 
 ## How many questions it asks
 
@@ -131,17 +169,23 @@ suits up to some thousands of items, and not millions.
 
 ## What's proved
 
-- **The order.** `order()` has just the items that have settled, and agrees with every answer that was
-  accepted. An item is pending just until it's known against every settled one, and once it has settled
-  it stays so until it's removed. `add`, `remove` and `put_back` only move the item that they're given
-  in or out, and no other call moves any.
-- **What's known.** The answers on record are exactly those that `answer` accepted. `verdict` gives just
-  what's true of every outcome that fits them. No call changes a verdict that's known, so a late answer
-  or a removal can't overturn a placement.
+- **The order.** `order()` has just the items that have settled, and agrees with every answer on
+  record. An item is pending just until it's known against every settled one, and once it has settled
+  it stays so until it's removed or an answer is corrected. `add`, `remove` and `put_back` only move the
+  item that they're given in or out, and no other call moves any.
+- **What's known.** The answers on record are exactly those that `answer` accepted, as they were last
+  corrected. `verdict` gives just what's true of every outcome that fits them. No call but `correct`
+  changes a verdict that's known, so a late answer or a removal can't overturn a placement.
 - **Refusals.** An answer about two different items that were added is refused exactly when another
   verdict is already known, and a refusal changes nothing. Its chain is made of accepted answers, joins
   up from one of the two items to the other, and rules the answer out by itself. No shorter chain has
   the same start and end.
+- **Corrections.** `correct` replaces its own pair's answer, and changes or drops no other. The outcomes
+  that are then possible are just those that fit the other answers and the new one, so nothing that
+  rested only on the old answer is still known, and all that follows from the rest is. It's refused
+  just when that pair has no answer, or with a shortest chain of other answers that rules it out. A
+  refusal changes nothing, and nor does the verdict that's on record. The items, the number of places
+  and the record of what was asked stay as they are.
 - **The running.** `in_running` has just the items whose best rank is within the places. Only
   `set_places` changes the number, and it changes no answer, verdict or record of what was asked, and
   settles or unsettles no item.
@@ -186,7 +230,7 @@ Most of these are tested against a model that lists every possible ranking of fi
   `winners`, `pending` and `in_running` list no item twice, and that no tier is empty.
 - That a restart keeps those orders and the pending items' turns, that a snapshot which makes no sense
   is refused, and that questions and snapshots read back from JSON and bytes, including older snapshots.
-- That an undo leaves as many items settled as it can.
+- That an undo or a correction leaves as many items settled as it can.
 - That calls stay quick when nearly every pair has been answered, and that 10 of 1,000 takes under a
-  second.
-- Which refusal a bad key gets, and how each refusal reads.
+  second, as does a correction among 1,000.
+- Which refusal a bad key gets, which keys a refusal names, and how each refusal reads.

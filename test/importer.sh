@@ -33,3 +33,8 @@ check_example 2 <<'END'
 [[93], [87]]
 [87, 93]
 END
+
+check_example 3 <<'END'
+Salt or Tides?
+there's no answer about Tides and Salt to correct
+END
