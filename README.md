@@ -99,7 +99,7 @@ needed, and `ask` won't repeat them. Giving the verdict that's on record changes
   each other in place, as three answers that three items all tie do, undo one as shown below.
 
 In a full ranking of 1,000 items, a correction takes about 3 ms, or 40 ms if every pair has been answered
-(bench/corrections.stet). With 10,000 it takes about half a second.
+(bench/corrections.stet). With 10,000 it takes about half a second, or a few seconds if most items tie.
 
 ## The calls
 
@@ -169,10 +169,12 @@ suits up to some thousands of items, and not millions.
 
 ## What's proved
 
+An *outcome* is one way that all the items could end up ranked, ties included.
+
 - **The order.** `order()` has just the items that have settled, and agrees with every answer on
-  record. An item is pending just until it's known against every settled one, and once it has settled
-  it stays so until it's removed or an answer is corrected. `add`, `remove` and `put_back` only move the
-  item that they're given in or out, and no other call moves any.
+  record. An item settles as soon as it's known against every settled one, and stays settled until it's
+  removed, or an answer is corrected or undone. An item only enters or leaves the ranking when it's
+  passed to `add`, `remove` or `put_back`.
 - **What's known.** The answers on record are exactly those that `answer` accepted, as they were last
   corrected. `verdict` gives just what's true of every outcome that fits them. No call but `correct`
   changes a verdict that's known, so a late answer or a removal can't overturn a placement.
@@ -180,12 +182,12 @@ suits up to some thousands of items, and not millions.
   verdict is already known, and a refusal changes nothing. Its chain is made of accepted answers, joins
   up from one of the two items to the other, and rules the answer out by itself. No shorter chain has
   the same start and end.
-- **Corrections.** `correct` replaces its own pair's answer, and changes or drops no other. The outcomes
-  that are then possible are just those that fit the other answers and the new one, so nothing that
-  rested only on the old answer is still known, and all that follows from the rest is. It's refused
-  just when that pair has no answer, or with a shortest chain of other answers that rules it out. A
-  refusal changes nothing, and nor does the verdict that's on record. The items, the number of places
-  and the record of what was asked stay as they are.
+- **Corrections.** `correct` replaces its own pair's answer, and changes or drops no other. Nothing that
+  rested only on the old answer is still known, and all that follows from the other answers and the new
+  one is. The items, the number of places and the record of what was asked stay as they are.
+- **Refused corrections.** A correction is refused exactly when its pair has no answer, or the other
+  answers rule it out. In the second case, it gives a shortest chain of them. A refusal changes nothing.
+  Giving the verdict that's on record succeeds, and changes nothing either.
 - **The running.** `in_running` has just the items whose best rank is within the places. Only
   `set_places` changes the number, and it changes no answer, verdict or record of what was asked, and
   settles or unsettles no item.
@@ -195,16 +197,16 @@ suits up to some thousands of items, and not millions.
 - **Progress.** If any item in the running is pending, a question is open after `ask`, unless its limit
   is 0. Asking and answering open questions in turn comes to an end with every item in the running
   settled, whatever the answers are.
-- **Winners.** An item is in `winners` just when it's in the running, and its best and worst rank are
-  equal, as are those of every item that it isn't known to beat. Once the ranking is complete, the
-  winners are exactly the items that rank within the places, however the other comparisons would come
-  out, and just those in earlier tiers come before each one.
+- **Winners.** An item is *decided* when its best and worst rank are equal. `winners` has just the decided
+  items in the running that are known to beat every undecided item. Once the ranking is complete, they're
+  exactly the items that rank within the places, in the right order and with the right ties, however the
+  other comparisons would come out.
 - **Ranks and bounds.** However the remaining questions are answered, an item's rank among the present
   items will be within its `ranks`, and it could take the rank at either end. `bounds` names the nearest
   settled item that's known to be on each side, if there is one.
 - **Restarts.** A ranking's own snapshot is always restored, with the same items settled and pending,
   the same answers, verdicts and number of places, and the same questions asked. An edited one, if it's
-  accepted, gives just the items, answers, number and questions that it lists. So all of the above holds
+  accepted, gives just the items, answers, places and questions that it lists. So all of the above holds
   across a restart, and undoing an answer doesn't get a question asked twice.
 - **No panics.** None of the calls in the table panics, short of running out of memory, whatever a
   snapshot holds.
@@ -214,6 +216,10 @@ terms.stet defines the words that these claims use, and laws.stet has those abou
 ### Where the proofs stop
 
 - They're checked for keys of Int.
+- Ranks and winners are for the items and answers as they stand. Even in a complete ranking, they can
+  change when an item comes or goes, or an answer is corrected or undone.
+- `limit`, `crowding` and the number of places are each a `Size`. Passing a negative Int panics in your
+  own code, so if you work out how many judges are free, write `ask(max(free, 0))`.
 - A restored ranking only knows what its snapshot holds, so it may repeat a question that was asked
   after the snapshot was taken. Save after `ask`, before you hand its questions out.
 - A snapshot from before the `asked` field only holds the questions that were unanswered, so an undo
