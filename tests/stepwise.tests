@@ -1,0 +1,77 @@
+// An organizer finds the winners one after another. The smaller number is the better item.
+import askrank { Ranking }
+import ./numbers { Arrival, entries, judge, top }
+
+// How the organizer moves on to the next winners.
+type Advance = raise_places | remove_winners
+
+type Contest {
+  ranking: Ranking<Int>,
+  at_once: Size,
+  removed: List<List<Int>> = [],
+  questions: Int = 0,
+}
+
+fn Contest.new(items: [Int], places: Size, at_once: Size) -> Contest {
+  var ranking = Ranking<Int>.new()
+  ranking.set_places(places)
+  for item in items { ranking.add(item) }
+  Contest { ranking, at_once }
+}
+
+// Returns all the winners so far.
+fn Contest.complete(edit self) -> List<List<Int>> {
+  while not @ranking.is_complete() {
+    round = @ranking.ask(@at_once)
+    expect not round.is_empty()
+    for question in round { judge(edit @ranking, question) }
+    @questions += round.size
+  }
+
+  @removed + @ranking.winners()
+}
+
+fn Contest.advance(edit self, how: Advance, count: Size) {
+  match how {
+    :raise_places => @ranking.set_places(@ranking.places().map(places => Size(places + count)))
+    :remove_winners => for tier in @ranking.winners().first_items(count) {
+      @ranking.remove(tier[0])
+      @removed.push(tier)
+    }
+  }
+}
+
+fn Contest.restart(edit self) { @ranking = Ranking.restore(@ranking.snapshot()) }
+
+test "1,000 places, one after another, take few questions" {
+  set_time_limit(120s)
+  var contest = Contest.new(entries(1000, each(Arrival.all)), 1, each(1, Size.largest()))
+  how = each(Advance.all)
+  for place in 1..=1000 {
+    expect contest.complete() == top(place)
+    expect contest.questions <= if place <= 10 { 3000 } else if place <= 50 { 5000 } else { 15_000 }
+    contest.advance(how, 1)
+  }
+}
+
+test "50 places take few questions with a restart after each" {
+  set_time_limit(120s)
+  var contest = Contest.new(entries(1000, each(Arrival.all)), 1, each(1, Size.largest()))
+  how = each(Advance.all)
+  for place in 1..=50 {
+    expect contest.complete() == top(place)
+    expect contest.questions <= if place <= 10 { 3000 } else { 5000 }
+    contest.restart()
+    contest.advance(how, 1)
+  }
+}
+
+test "50 places take few questions in larger steps" {
+  set_time_limit(120s)
+  step: Size = each(2, 5, 10)
+  var contest = Contest.new(entries(1000, each(Arrival.all)), step, each(1, Size.largest()))
+  for steps in 1..=50 / step {
+    expect contest.complete() == top(steps * step) and contest.questions <= 9000
+    contest.advance(:raise_places, step)
+  }
+}
