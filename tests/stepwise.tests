@@ -75,3 +75,31 @@ test "50 places take few questions in larger steps" {
     contest.advance(:raise_places, step)
   }
 }
+
+type Field = Int where 100 <= it <= 256
+
+type Count = Int where 1 <= it <= 4
+
+type Judges = Int where 1 <= it <= 10
+
+// With no number of judges, the questions are asked in whole rounds.
+data Stage { how: Advance, count: Count, judges: Judges?, restarts: Bool }
+
+// A knockout takes a question for each item, and then at most 8 for each winner among 256. Three
+// times that leaves room to keep several judges busy.
+test "however the winners are reached, each adds few questions" (
+  field: Field,
+  arrival: Arrival,
+  seed: u64,
+  stages: [Stage; 8],
+) {
+  var contest = Contest.new(entries(field, arrival, seed), 1, 1)
+  for stage in stages {
+    contest.at_once = stage.judges else field
+    contest.advance(stage.how, stage.count)
+    if stage.restarts { contest.restart() }
+    winners = contest.complete()
+    expect winners == top(contest.removed.size + (contest.ranking.places() else 0))
+    expect contest.questions <= field + 3 * 8 * winners.size
+  }
+}
