@@ -1,0 +1,51 @@
+// An organizer asks with no limit after every answer. The smaller number is the better item.
+import askrank { Question, Ranking }
+import random
+import ./numbers { entries, judge, top }
+
+// Which of the questions that were handed out gets answered next. The first two go by its first
+// item.
+type Choice = weakest | strongest | oldest | newest | at_random
+
+type Desk {
+  ranking: Ranking<Int>,
+  choice: Choice,
+  cancels: Bool,  // Whether a question that closes is taken away from its judge.
+  rng: random.Rng = random.new(1),
+  with_judges: List<Question<Int>> = [],
+  handed_out: Int = 0,
+}
+
+fn Desk.new(places: Size, choice: Choice, cancels: Bool) -> Desk {
+  var ranking = Ranking<Int>.new()
+  ranking.set_places(places)
+  Desk { ranking, choice, cancels }
+}
+
+fn Desk.ask_and_answer_one(edit self) {
+  questions = @ranking.ask()
+  @handed_out += questions.size
+  if @cancels { @with_judges = @ranking.open_questions() } else { @with_judges.extend(questions) }
+
+  at: Int? = match @choice {
+    :weakest => @with_judges.find_max_by(question => question.first)
+    :strongest => @with_judges.find_min_by(question => question.first)
+    :oldest => 0
+    :newest => @with_judges.size - 1
+    :at_random => @rng.below(@with_judges.size)
+  }
+
+  judge(edit @ranking, @with_judges.remove(at else panic("no judge has a question")))
+}
+
+test "the top 10 of 1,000 take few questions, in whatever order they're answered" {
+  set_time_limit(120s)
+  var desk = Desk.new(10, each(Choice.all), each(false, true))
+  for item in entries(1000, :worst_first) { desk.ranking.add(item) }
+  while not desk.ranking.is_complete() {
+    desk.ask_and_answer_one()
+    expect desk.handed_out <= 10_000
+  }
+
+  expect desk.ranking.winners() == top(10)
+}
