@@ -1,7 +1,7 @@
 // An organizer asks with no limit after every answer. The smaller number is the better item.
 import askrank { Question, Ranking }
 import random
-import ./numbers { entries, judge, top }
+import ./numbers { Arrival, entries, judge, top }
 
 // Which of the questions that were handed out gets answered next. The first two go by its first
 // item.
@@ -48,4 +48,31 @@ test "the top 10 of 1,000 take few questions, in whatever order they're answered
   }
 
   expect desk.ranking.winners() == top(10)
+}
+
+const entry_count = 512
+
+type Places = Int where 1 <= it <= entry_count / 2
+
+// How many answers come in between one entry and the next.
+type Pace = Int where 0 <= it <= 8
+
+// A full order takes up to 9 questions for each of 512 items.
+test "however entries and answers arrive, places never cost twice what a full order may" (
+  places: Places,
+  arrival: Arrival,
+  pace: Pace,
+  cancels: Bool,
+) {
+  set_time_limit(120s)
+  var desk = Desk.new(places, each(Choice.all), cancels)
+  for item in entries(entry_count, arrival) {
+    desk.ranking.add(item)
+    for _ in 0..pace {
+      if not desk.ranking.is_complete() { desk.ask_and_answer_one() }
+    }
+  }
+
+  while not desk.ranking.is_complete() { desk.ask_and_answer_one() }
+  expect desk.handed_out <= 2 * 9 * entry_count and desk.ranking.winners() == top(places)
 }
