@@ -49,9 +49,12 @@
 - After a correction, as many settled items as can stay settled do, even if their order has changed. Where
   there's a choice, any of the largest groups may stay.
 - Pending items get their turns in a shuffled order, which is the same for the same calls. Those that
-  an undo or a correction has unsettled go first.
-- Each question pairs a pending item with a settled one. So a pending item in the running that has lost
-  to all the settled ones in the running gets no question until another has settled, or is back in.
+  an undo or a correction has unsettled go first. In a knockout, that only decides between items with the
+  same best rank and as many wins and ties: the best rank goes first, and then the fewest of those.
+- A question's first item is pending. Its second is settled, or in a knockout it may be a pending item with
+  the same best rank, which then gets no other question meanwhile.
+- A pending item in the running that has lost to all the settled ones in the running, and has no rival in a
+  knockout, gets no question until another has settled, or is back in.
 - A question closes when its answer follows from others, or when one of its items is removed or goes
   out of the running.
 - An answer that was already known is accepted. It's kept once, and may appear in a later chain.

@@ -275,3 +275,25 @@ test "an item that could only be asked about those out of the running waits for 
   tell(edit ranking, "y>x")
   expect ranking.is_complete() and ranking.pending() == ['x']
 }
+
+// Answers each round in favor of the earlier letter, and returns how many questions each had.
+fn round_sizes(edit ranking: Ranking<Char>) -> List<Int> {
+  var sizes = List<Int>()
+  loop {
+    round = ranking.ask()
+    if round.is_empty() { return sizes }
+    for Question { first, second } in round {
+      ranking.answer(min(first, second), :beats, max(first, second))
+    }
+
+    sizes.push(round.size)
+  }
+}
+
+test "a large field plays a knockout, and the next place is among those that the winner beat" {
+  var ranking = ranking_of("abcdefghijklmnop")
+  ranking.set_places(1)
+  expect round_sizes(edit ranking) == [8, 4, 2, 1]
+  ranking.set_places(2)
+  expect round_sizes(edit ranking) == [2, 1] and ranking.winners() == [['a'], ['b']]
+}

@@ -55,6 +55,14 @@ pub fn Board.is_in_running(self, id: Id) -> Bool {
   @present.has(id) and if @cutoff is some(counts) { counts.admits(id) } else { true }
 }
 
+// How many more items have to beat this one to put it out of the running.
+pub fn Board.lives(self, id: Id) -> Size {
+  require @has(id)
+  claim (result > 0) == @is_in_running(id)
+
+  if @cutoff is some(counts) { counts.lives(id) } else { Size.largest() }
+}
+
 pub fn Board.in_running(self) -> List<Id> {
   claim every id: Id { result.has(id) == @is_in_running(id) }
 

@@ -23,6 +23,10 @@ pub fn Cutoff.of(places: Size, knowledge: Knowledge, items: [Id]) -> Cutoff {
 // Whether an item's best rank is within the places.
 pub fn Cutoff.admits(self, id: Id) -> Bool { @ahead[id] < @places }
 
+pub fn Cutoff.lives(self, id: Id) -> Size {
+  if @admits(id) { @places - @ahead[id] } else { 0 }
+}
+
 // Adds an item about which nothing is known yet.
 pub fn Cutoff.add_item(edit self) { @ahead.push(0) }
 

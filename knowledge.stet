@@ -113,6 +113,13 @@ pub fn Knowledge.has_answer(self, a: Id, b: Id) -> Bool {
   @successors[a].has(b) or @successors[b].has(a)
 }
 
+// How many answers say that an item beats or ties another.
+pub fn Knowledge.wins_and_ties(self, id: Id) -> Size {
+  require id < @size()
+
+  @successors[id].size
+}
+
 // Sorts items so that each comes before all that it's known to beat.
 pub fn Knowledge.best_first(self, ids: [Id]) -> List<Id> {
   require every id in ids { id < @size() }

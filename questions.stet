@@ -1,11 +1,14 @@
 // Chooses the questions to ask, and remembers all that it has asked.
 //
-// Each pending item does its own binary search of the settled order, one question at a time.
+// A pending item gets one question at a time. It meets a rival if there's a knockout and one is
+// free, and otherwise it searches the settled order.
 import bitset { BitSet }
 import ./board { Board, someone_can_be_asked }
+import ./knockout { Knockout }
 import ./knowledge { Id, Knowledge }
+import ./search { Search }
 
-// When it's asked, `item` is pending and `pivot` is settled.
+// When it's asked, `item` is pending. `pivot` is settled, or is its rival in a knockout.
 pub data Pair { item: Id, pivot: Id }
 
 fn Pair.unordered(self) -> (Id, Id) { (min(@item, @pivot), max(@item, @pivot)) }
@@ -94,14 +97,15 @@ pub fn Questions.ask(edit self, board: Board, limit: Size, crowding: Size) -> Li
     crowds.increment(pair.pivot)
   }
 
-  pivot_count = board.settled_in_running()
-  left_behind = board.pending_out_of_running()
+  search = Search.of(board, crowding)
+  knockout = Knockout.of(board)
+  turns = if knockout is some(field) { field.entrants[..] } else { board.pending[..] }
   var chosen = List<Pair>()
-  for at, item in board.pending {
+  for at, item in turns {
     invariant open == @open(board) + chosen
     invariant every _, crowd in crowds { 0 <= crowd <= open.size }
     invariant if open.size <= crowding {
-      every done in board.pending[..at] {
+      every done in turns[..at] {
         not board.can_be_asked(done) or any pair in open { is_about(board.knowledge, pair, done) }
       }
     }
@@ -118,23 +122,18 @@ pub fn Questions.ask(edit self, board: Board, limit: Size, crowding: Size) -> Li
 
     if chosen.size >= limit { break }
     if waiting.has(item) or not board.is_in_running(item) { continue }
-    window = board.window(item)
+    var rival: Id? = none
+    if knockout is some(field) {
+      if field.holds_back(board, item, open.size - crowding) { continue }
+      rival = field.rival(board, at, waiting)
+    }
 
-    // It has lost to all that it could be asked about, so it waits for a better item to settle.
-    if window.from >= pivot_count { continue }
-
-    // Most items that go out of the running never settle, so the search counts them as the end of
-    // the order. Once there are many, a new item is asked about the last place first, and a crowd
-    // may be.
-    span = window.to - window.from + if window.to == board.settled.size { left_behind } else { 0 }
-    pair = Pair { item, pivot: board.settled[min(window.from + span / 2, pivot_count - 1)] }
-
-    // Only one item can settle in a gap at a time. If any number could search the same few gaps,
-    // they'd all be asked about each one that got there first, which can take n²/2 questions.
-    if (crowds.get(pair.pivot) else 0) - span >= crowding { continue }
+    pivot = (rival else search.pivot(board, item, crowds)) else continue
+    pair = Pair { item, pivot }
     if open.any(other => is_same_question(board.knowledge, pair, other)) { continue }
 
-    crowds.increment(pair.pivot)
+    waiting.add(pivot)
+    crowds.increment(pivot)
     open.push(pair)
     chosen.push(pair)
   }

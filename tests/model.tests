@@ -231,9 +231,10 @@ fn Trial.ask(edit self, limit: Size, crowding: Size) {
     expect not @model.asked.has(Question { first: second, second: first })
 
     // A pending item has one question out at a time, and items that tie don't get the same one.
-    expect @ranking.pending().has(first)
+    pending = [first, second].filter(item => @ranking.pending().has(item))
+    expect pending == [first] or (pending == [first, second] and @model.places is not none)
     for open in @model.open_questions() {
-      expect first != open.first and first != open.second
+      expect not pending.has(open.first) and not pending.has(open.second)
       for (a, b) in [(open.first, open.second), (open.second, open.first)] {
         expect @model.follows(first, a) != :ties or @model.follows(second, b) != :ties
       }
