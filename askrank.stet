@@ -195,6 +195,7 @@ pub fn Ranking.in_running(self) -> List<K> {
 // settled ones isn't asked about one that already has n + `crowding` questions out. Raise
 // `crowding` to keep more judges busy at the start, at the cost of more questions in all. Until an
 // item has beaten a settled one, its n also counts the pending items that are out of the running.
+// But n is never more than twice the defeats that would put the settled one out.
 //
 // With places set, a large field is thinned out by a knockout, which pairs pending items. Raising
 // `crowding` then lets more of those that have fallen behind take part at once.

@@ -297,3 +297,12 @@ test "a large field plays a knockout, and the next place is among those that the
   ranking.set_places(2)
   expect round_sizes(edit ranking) == [2, 1] and ranking.winners() == [['a'], ['b']]
 }
+
+test "few questions are out at once about an item that one defeat would put out" {
+  var ranking = ranking_of("abcdefghijklmnopqr")
+  ranking.set_places(4)
+  _ = round_sizes(edit ranking)
+  for letter in "stuvwxyz".chars { ranking.add(letter) }
+  expect letters(ranking.ask().map(question => question.second)) == "dddddd"
+  expect ranking.ask() == [] and ranking.ask(crowding: 5).size == 1
+}

@@ -22,12 +22,14 @@ pub fn Search.pivot(self, board: Board, item: Id, crowds: Map<Id, Int>) -> Id? {
   if window.from >= @pivot_count { return none }
 
   // Most items that go out of the running never settle, so the search counts them as the end of
-  // the order. Once there are many, a new item is asked about the last place first, and a crowd
-  // may be.
+  // the order. Once there are many, a new item is asked about the last place first.
   span = window.to - window.from + if window.to == board.settled.size { @left_behind } else { 0 }
   pivot = board.settled[min(window.from + span / 2, @pivot_count - 1)]
 
   // Only one item can settle in a gap at a time. If any number could search the same few gaps,
   // they'd all be asked about each one that got there first, which can take n²/2 questions.
-  if (crowds.get(pivot) else 0) - span >= @crowding { none } else { pivot }
+  // And when a pivot goes out of the running, every question about it is wasted, so its crowd
+  // shrinks as that gets near. One question for each life would cost rounds, and save little.
+  room = min(span, 2 * board.lives(pivot))
+  if (crowds.get(pivot) else 0) - room >= @crowding { none } else { pivot }
 }
