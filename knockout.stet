@@ -51,9 +51,17 @@ pub fn Knockout.rival(self, board: Board, at: Size, waiting: BitSet) -> Id? {
 
   item = @entrants[at]
   for other in @entrants[at + 1..] {
-    if board.lives(other) != board.lives(item) { break }
+    if not @is_level(board, item, other) { break }
     if not waiting.has(other) and not board.knowledge.is_known(item, other) { return other }
   }
 
   none
+}
+
+// Only a leader meets a later entrant that has won much more. Otherwise each weak item could lose
+// to a long line of strong ones, one life at a time, where a search would take a few questions.
+fn Knockout.is_level(self, board: Board, item: Id, later: Id) -> Bool {
+  lives = board.lives(item)
+  gap = board.knowledge.wins_and_ties(later) - board.knowledge.wins_and_ties(item)
+  board.lives(later) == lives and (lives == @most_lives or gap <= 1)
 }

@@ -57,6 +57,17 @@ type Places = Int where 1 <= it <= entry_count / 2
 // How many answers come in between one entry and the next.
 type Pace = Int where 0 <= it <= 8
 
+fn Desk.judge_all(edit self, items: [Int], pace: Pace) {
+  for item in items {
+    @ranking.add(item)
+    for _ in 0..pace {
+      if not @ranking.is_complete() { @ask_and_answer_one() }
+    }
+  }
+
+  while not @ranking.is_complete() { @ask_and_answer_one() }
+}
+
 // A full order takes up to 9 questions for each of 512 items.
 test "however entries and answers arrive, places never cost twice what a full order may" (
   places: Places,
@@ -66,13 +77,13 @@ test "however entries and answers arrive, places never cost twice what a full or
 ) {
   set_time_limit(120s)
   var desk = Desk.new(places, each(Choice.all), cancels)
-  for item in entries(entry_count, arrival) {
-    desk.ranking.add(item)
-    for _ in 0..pace {
-      if not desk.ranking.is_complete() { desk.ask_and_answer_one() }
-    }
-  }
-
-  while not desk.ranking.is_complete() { desk.ask_and_answer_one() }
+  desk.judge_all(entries(entry_count, arrival), pace)
   expect desk.handed_out <= 2 * 9 * entry_count and desk.ranking.winners() == top(places)
+}
+
+test "weak entries whose answers come late don't each lose to all the strong ones in turn" {
+  set_time_limit(120s)
+  var desk = Desk.new(245, :newest, false)
+  desk.judge_all(entries(1024, :worst_first), 4)
+  expect desk.handed_out <= 12_000 and desk.ranking.winners() == top(245)
 }
