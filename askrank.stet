@@ -163,7 +163,7 @@ pub fn Ranking.has(self, key: K) -> Bool {
 }
 
 // Says how many of the top places matter, or with none, that they all do. It loses no answer, so it
-// can be changed at any time, though setting a number reads every pair of items.
+// can be changed at any time, though going from none to a number reads every pair of items.
 pub fn Ranking.set_places(edit self, places: Size?) {
   claim never panics
   claim @places() == places and identical(@board.knowledge, old @board.knowledge)

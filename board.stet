@@ -44,6 +44,11 @@ pub fn Board.places(self) -> Size? { @cutoff?.places }
 pub fn Board.set_places(edit self, places: Size?) {
   claim @places() == places and identical(self, Board { ..old self, cutoff: @cutoff })
 
+  if edit @cutoff is some(counts) and places is some(count) {
+    counts.set_places(count)
+    return
+  }
+
   items = @settled + @pending
   @cutoff = places.map(count => Cutoff.of(count, @knowledge, items))
 }

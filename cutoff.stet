@@ -20,6 +20,9 @@ pub fn Cutoff.of(places: Size, knowledge: Knowledge, items: [Id]) -> Cutoff {
   Cutoff { places, ahead }
 }
 
+// The counts don't depend on the number of places, so they're kept.
+pub fn Cutoff.set_places(edit self, places: Size) { @places = places }
+
 // Whether an item's best rank is within the places.
 pub fn Cutoff.admits(self, id: Id) -> Bool { @ahead[id] < @places }
 

@@ -111,8 +111,6 @@ test "the winners are those that the panel put first, though the number of place
       panel.merits.push(rng.below(60))
       panel.ranking.remove(rng.below(item_count))
       _ = panel.ranking.put_back(rng.below(item_count))
-
-      // Setting it counts afresh, so it's left alone for long enough that a slip would show.
       if panel.merits.size % 30 == 1 { panel.ranking.set_places(Size(1 + rng.below(20))) }
     }
 
