@@ -120,6 +120,15 @@ test "a snapshot that makes no sense is refused" {
   expect Ranking.restore(Snapshot { ..good, asked: [stray] }) fails :never_added("fern")
 }
 
+test "a snapshot with a question that pairs an item with itself is refused" {
+  var ranking = Ranking<Text>.new()
+  for key in ["A", "B"] { ranking.add(key) }
+  var snapshot = ranking.snapshot()
+  question = Question<Text> { first: "A", second: "A" }
+  if each(true, false) { snapshot.unanswered.push(question) } else { snapshot.asked.push(question) }
+  expect Ranking.restore(snapshot) fails :compared_with_itself("A")
+}
+
 test "a question that a snapshot lists twice, either way round, is open once" {
   var snapshot = under_way().snapshot()
   (first, second) = each(("dune", "birch"), ("birch", "dune"))
