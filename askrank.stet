@@ -90,6 +90,8 @@ pub type Ranking<K: Key + Copy + Owned> {
   claim every id, key in @keys { @ids.get(key) == id }
   claim every key, id in @ids { id < @keys.size and @keys[id] == key }
   claim every pair in @questions.asked { pair.item < @keys.size and pair.pivot < @keys.size }
+  // Every question and every answer is about two different items.
+  claim every pair in @questions.asked { pair.item != pair.pivot }
   claim every link in @board.knowledge.links { link.upper != link.lower }
   claim @questions.is_valid(@board.knowledge)
   // An answer that's accepted holds until an answer is corrected.
