@@ -58,7 +58,8 @@
 - A question closes when its answer follows from others, or when one of its items is removed or goes
   out of the running.
 - An answer that was already known is accepted. It's kept once, and may appear in a later chain.
-- An answer that compares an item with itself is refused, even if it says that they tie.
+- An answer that compares an item with itself is refused, even if it says that they tie. So is a snapshot
+  with such an answer or question.
 - If `bounds` has a choice of items that tie, it may name any of them.
 - `restore` counts the questions in a snapshot's `asked`, and then its `unanswered`, as asked. One that's
   listed twice, either way round, counts once, as it was first listed.

@@ -128,13 +128,20 @@ fn Ranking.enter_all(edit self, keys: [K]) fails Refusal<K> {
 
 fn Ranking.set_asked(edit self, asked: [Question<K>]) fails Refusal<K> {
   claim @keys == old @keys and identical(@ids, old @ids) and identical(@board, old @board)
-  claim succeeds
-    == every question in asked { @ids.has(question.first) and @ids.has(question.second) }
+  claim succeeds == every question in asked {
+    @ids.has(question.first) and @ids.has(question.second) and question.first != question.second
+  }
+
   claim if succeeds { @has_asked_just(asked) }
 
-  pairs =
-    asked.map(question => Pair { item: @id_of(question.first), pivot: @id_of(question.second) })
+  pairs = asked.map(question => @pair_of(question))
   @questions = Questions.of(pairs, @board.knowledge)
+}
+
+fn Ranking.pair_of(self, question: Question<K>) -> Pair fails Refusal<K> {
+  pair = Pair { item: @id_of(question.first), pivot: @id_of(question.second) }
+  if pair.item == pair.pivot { fail :compared_with_itself(question.first) }
+  pair
 }
 
 // The claims above are written in terms of these definitions.
@@ -203,7 +210,8 @@ pub spec fn Ranking.matches(self, snapshot: Snapshot<K>) -> Bool {
 
 pub spec fn Snapshot.questions(self) -> [Question<K>] { @asked + @unanswered }
 
-// It has no item twice, it only names its own items, and some outcome fits all of its answers.
+// It has no item twice, it only names its own items, it pairs none with itself, and some outcome
+// fits all of its answers.
 pub spec fn Snapshot.makes_sense<K: Key + Copy + Owned>(self) -> Bool {
   @items.all_distinct(key => key)
     and @settled.all_distinct(key => key)
@@ -211,7 +219,7 @@ pub spec fn Snapshot.makes_sense<K: Key + Copy + Owned>(self) -> Bool {
     and (every key in @settled { @items.has(key) })
     and (every key in @pending { @items.has(key) and not @settled.has(key) })
     and (every question in @questions() {
-      @items.has(question.first) and @items.has(question.second)
+      @items.has(question.first) and @items.has(question.second) and question.first != question.second
     })
     and any places: List<Int> { @allows(places) }
 }
