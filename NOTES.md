@@ -1,17 +1,14 @@
 # Notes
 
 ## Open questions about the spec
-- Should a correction that contradicts the answers about other pairs be refused? The ticket says that any
-  verdict can be corrected to any other, but accepting that one would break rule 1 or rule 11. So it's
-  refused, as an answer would be, with a chain of those other answers.
-- How should answers that hold each other in place be corrected? If A ties with B, B with C, and A with C,
-  then any one correction contradicts the other two answers. For now, one has to be struck from a snapshot.
+None.
 
 ## Rules that must always hold
-1. The settled order agrees with every answer that was accepted, as it was last corrected.
+1. The settled order agrees with every answer that was accepted, as it was last corrected, unless it has
+   been taken back.
 2. Nobody is asked a question whose answer follows from earlier answers.
 3. Nobody is asked the same question twice, even after a restart, an undo, a correction or a change in the
-   number of places.
+   number of places. An *undo* takes an answer back, by `retract` or by striking it from a snapshot.
 4. An answer is refused just when it contradicts earlier ones, and a correction of one just when it
    contradicts the others. The refusal shows a chain of accepted answers that it conflicts with, and
    changes nothing.
@@ -23,21 +20,21 @@
    number of places.
 9. Once the ranking is complete, the winners are exactly the items that would rank within the places, at
    those ranks, however the other comparisons came out.
-10. After a correction, nothing is still known that rested only on the old answer, and all that follows
-    from the other answers is still known.
-11. A correction never changes or drops the answer about any other pair.
+10. After a correction or an undo, nothing is still known that rested only on the old answer, and all that
+    follows from the other answers is still known.
+11. A correction or an undo never changes or drops the answer about any other pair.
 
 ## Other rules
 - A removed item's answers still count. If A beat B and B beat C, then A beats C after B has left, and
   a chain may name B. But B doesn't take up a place.
 - A key that comes back is the same item. `put_back` returns it with all that was known of it, and `add`
   refuses the key.
-- An accepted answer can be corrected, but it can't be taken back unless the caller strikes it from a
-  snapshot. A snapshot lists a corrected answer last, as the newest.
-- Only a pair whose own answer was accepted can be corrected, even if its verdict follows from others. Its
-  items may be removed or out of the running. Giving the verdict that's on record changes nothing.
+- A snapshot lists a corrected answer last, as the newest.
+- Only a pair whose own answer is on record can be corrected or taken back, even if its verdict follows from
+  others. Its items may be removed or out of the running. Giving the verdict that's on record changes nothing.
+- An answer that was taken back leaves no trace, so it's treated as a new one if it comes again.
 - Once an answer is corrected, the old verdict is refused like any other contradiction if it comes again.
-- A question isn't asked again once its answer is struck or corrected. Each one that the answer had closed
+- A question isn't asked again once its answer is undone or corrected. Each one that the answer had closed
   is in `open_questions` again, if it's still needed. A snapshot that has no `asked` list only remembers
   its unanswered questions.
 - A question isn't asked again once its item is put back, or is back in the running. It's in
@@ -46,8 +43,8 @@
   was asked about B, and B leaves, X may be asked about an A that ties with B.
 - A settled item stays settled until it's removed, or an answer is undone or corrected, but its rank can
   still move while others are pending.
-- After a correction, as many settled items as can stay settled do, even if their order has changed. Where
-  there's a choice, any of the largest groups may stay.
+- After a correction or an undo, as many settled items as can stay settled do, even if their order has changed.
+  Where there's a choice, any of the largest groups may stay.
 - Pending items get their turns in a shuffled order, which is the same for the same calls. Those that
   an undo or a correction has unsettled go first. In a knockout, that only decides between items with the
   same best rank and as many wins and ties: the best rank goes first, and then the fewest of those.
