@@ -58,7 +58,7 @@ pub type Refusal<K: Owned> =
   // The fewest accepted answers that rule the new one out. They lead from the better of its two
   // items down to the other, so each verdict is `:beats` or `:ties`.
   | contradicts(List<Answer<K>>)
-  // No answer about these two items was accepted, so there's none to correct.
+  // No answer about these two items is on record, so there's none to correct or take back.
   | never_answered(K, K)
 
 Answer<K: Owned + Shown> is Shown {
@@ -94,13 +94,13 @@ pub type Ranking<K: Key + Copy + Owned> {
   claim every pair in @questions.asked { pair.item != pair.pivot }
   claim every link in @board.knowledge.links { link.upper != link.lower }
   claim @questions.is_valid(@board.knowledge)
-  // An answer that's accepted holds until an answer is corrected.
-  claim every pub method except [correct] { @keeps_verdicts(old self) }
-  // Items only come and go when the caller says so, and only a correction unsettles one.
+  // An answer that's accepted holds until an answer is corrected or taken back.
+  claim every pub method except [correct, retract] { @keeps_verdicts(old self) }
+  // Items only come and go when the caller says so, and only those two calls unsettle one.
   claim every pub method except [add, remove, put_back] { @has_same_items(old self) }
-  claim every pub method except [correct] { @keeps_settled(old self) }
-  // Only `answer` records an answer, only `correct` replaces one, and none is forgotten.
-  claim every pub method except [answer, correct] { @has_same_answers(old self) }
+  claim every pub method except [correct, retract] { @keeps_settled(old self) }
+  // Only `answer` records an answer, only `correct` replaces one, and only `retract` drops one.
+  claim every pub method except [answer, correct, retract] { @has_same_answers(old self) }
   // Only `ask` asks a question, and none is forgotten.
   claim every pub method except [ask] { @has_same_questions(old self) }
   // Only `set_places` changes the number of places.
@@ -370,15 +370,39 @@ pub fn Ranking.correct(edit self, first: K, verdict: Verdict, second: K) fails R
     }
   }
 
-  (one, other) = (@id_of(first), @id_of(second))
-  if one == other { fail :compared_with_itself(first) }
-  if not @board.knowledge.has_answer(one, other) { fail :never_answered(first, second) }
+  (one, other) = @answered_ids(first, second)
   if @board.knowledge.verdict(one, other) == verdict { return }
 
   // It's tried on a copy of the other answers, so that a refusal changes nothing.
   var others = @other_answers(one, other)
   others.answer(first, verdict, second)
   @board = @board.revised(others.board.knowledge)
+  @questions.reopen(@board.knowledge)
+}
+
+// Takes back the answer about two items, whichever way round it was given. Other answers never
+// block that. It leaves just what striking the answer from a snapshot and restoring it would.
+pub fn Ranking.retract(edit self, first: K, second: K) fails Refusal<K> {
+  spec are_added = old @ids.has(first) and old @ids.has(second)
+  spec has_answer = (old self).has_answer(first, second)
+
+  claim never panics
+  claim succeeds == has_answer
+  claim (fails :never_answered(_, _)) == (are_added and first != second and not has_answer)
+  claim if fails { identical(self, old self) }
+  claim if succeeds { @has_all_but(old self, first, second) }
+
+  // By the claims of `verdict`, what's known is then just what follows from the other answers.
+  claim every places: List<Int> {
+    if succeeds {
+      @allows(places) == (old self).others_allow(places, first, second)
+    }
+  } by {
+    if places.size >= @keys.size { allows_what_fits(self, places) }
+  }
+
+  (one, other) = @answered_ids(first, second)
+  @board = @board.without(one, other)
   @questions.reopen(@board.knowledge)
 }
 
@@ -540,6 +564,13 @@ fn Ranking.present_id(self, key: K) -> Id? {
 }
 
 fn Ranking.id_of(self, key: K) -> Id fails Refusal<K> { @ids.get(key) else fail :never_added(key) }
+
+fn Ranking.answered_ids(self, first: K, second: K) -> (Id, Id) fails Refusal<K> {
+  (one, other) = (@id_of(first), @id_of(second))
+  if one == other { fail :compared_with_itself(first) }
+  if not @board.knowledge.has_answer(one, other) { fail :never_answered(first, second) }
+  (one, other)
+}
 
 fn Ranking.chain_between(self, a: Id, b: Id) -> List<Answer<K>> {
   require a != b, @board.knowledge.is_known(a, b)

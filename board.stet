@@ -138,11 +138,27 @@ pub fn Board.entry_order(self, ids: [Id]) -> List<Id> {
 // order now, so they're sorted again to find the most that can stay settled.
 pub fn Board.revised(self, take knowledge: Knowledge) -> Board {
   require knowledge.size() == @knowledge.size()
+
+  settled = knowledge.best_first(@settled)
+  @rebuilt(knowledge, settled)
+}
+
+// The same items and places, once the answer about two of them has been taken back.
+pub fn Board.without(self, a: Id, b: Id) -> Board {
+  require a < @knowledge.size(), b < @knowledge.size()
+
+  @rebuilt(@knowledge.without(a, b), @settled)
+}
+
+// Enters every item again, and keeps as many settled as are known to be in the order given.
+fn Board.rebuilt(self, take knowledge: Knowledge, settled: [Id]) -> Board {
+  require knowledge.size() == @knowledge.size()
+  proved require is_permutation(settled, @settled)
   claim identical(result.knowledge, knowledge) and result.places() == @places()
   claim every id: Id { result.has(id) == @has(id) }
 
   var board = Board.new(knowledge)
-  ids = board.entry_order(board.knowledge.best_first(@settled)) + @pending
+  ids = board.entry_order(settled) + @pending
   proof lists_each_once(self)
   prove every id: Id { ids.count_of(id) == Int(@has(id)) }
   for at, id in ids {

@@ -149,7 +149,7 @@ pub fn Questions.drop_known(edit self, knowledge: Knowledge) {
   @unanswered.retain(pair => not knowledge.is_known(pair.item, pair.pivot))
 }
 
-// Looks again at every question, since one that was closed may not be known after a correction.
+// Looks again at every question, since one that was closed may not be known once an answer is gone.
 pub fn Questions.reopen(edit self, knowledge: Knowledge) {
   @unanswered = @asked.filter(pair => not knowledge.is_known(pair.item, pair.pivot))
 }

@@ -219,7 +219,9 @@ pub spec fn Snapshot.makes_sense<K: Key + Copy + Owned>(self) -> Bool {
     and (every key in @settled { @items.has(key) })
     and (every key in @pending { @items.has(key) and not @settled.has(key) })
     and (every question in @questions() {
-      @items.has(question.first) and @items.has(question.second) and question.first != question.second
+      @items.has(question.first)
+        and @items.has(question.second)
+        and question.first != question.second
     })
     and any places: List<Int> { @allows(places) }
 }

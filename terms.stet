@@ -204,7 +204,7 @@ pub spec fn Ranking.has_same_questions(self, other: Ranking<K>) -> Bool {
 }
 
 // Whether it has just the answers that `whole` has about the other pairs.
-spec fn Ranking.has_all_but(self, whole: Ranking<K>, first: K, second: K) -> Bool {
+pub spec fn Ranking.has_all_but(self, whole: Ranking<K>, first: K, second: K) -> Bool {
   every a: K, said: Verdict, b: K {
     @was_answered(a, said, b)
       == (whole.was_answered(a, said, b) and not is_same_pair(a, b, first, second))

@@ -1,4 +1,4 @@
-// A judge presses the wrong button, and the organizer corrects the answer.
+// A judge presses the wrong button, and the organizer corrects the answer or takes it back.
 import askrank { Answer, Question, Ranking, Ranks, Snapshot, Verdict }
 import json
 
@@ -122,4 +122,51 @@ test "two settled items that change places both stay settled, ahead of a pending
   expect ranking.pending() == ["X"]
   ranking.correct("B", :beats, "A")
   expect spelled(ranking.order()) == "B A C" and ranking.pending() == ["X"]
+}
+
+test "answers that hold each other in place are freed by taking one back" {
+  var ranking = judged("ABC", "AB AC BC")
+  ranking.correct("A", :ties, "B")
+  expect ranking.correct("B", :ties, "C") fails :contradicts(_)
+  ranking.retract("C", "A")
+  expect ranking.verdict("A", "C") == :beats and spelled(ranking.order()) == "AB C"
+  ranking.correct("B", :ties, "C")
+  before = ranking.snapshot()
+  expect spelled(ranking.order()) == "ABC" and before.answers.size == 2
+
+  match each(0..3) {
+    0 => expect ranking.retract("A", "C") fails :never_answered("A", "C")
+    1 => expect ranking.retract("A", "Z") fails :never_added("Z")
+    else => expect ranking.retract("A", "A") fails :compared_with_itself("A")
+  }
+
+  expect ranking.snapshot() == before and ranking.verdict("A", "C") == :ties
+}
+
+test "a question whose answer is taken back is open again, and isn't asked again" {
+  var ranking = judged("AB", "")
+  asked = ranking.ask()
+  ranking.answer("A", :beats, "B")
+  ranking.retract("B", "A")
+  expect ranking.verdict("A", "B") is none and not ranking.is_complete()
+  expect asked == [question("B", "A")] and ranking.open_questions() == asked and ranking.ask() == []
+  ranking.answer("B", :beats, "A")
+  expect spelled(ranking.order()) == "B A"
+}
+
+test "an answer about a removed item is taken back, and the item stays out" {
+  var ranking = judged("ABC", "AB BC")
+  ranking.remove("B")
+  expect ranking.answer("C", :beats, "A") fails :contradicts(_)
+  ranking.retract("B", "C")
+  expect not ranking.has("B")
+  ranking.answer("C", :beats, "A")
+  expect spelled(ranking.order()) == "C A"
+}
+
+test "an item is back in the running once the answer that put it out is taken back" {
+  var ranking = judged("ABC", "AB AC")
+  ranking.set_places(1)
+  ranking.retract("C", "A")
+  expect ranking.in_running() == ["A", "C"] and ranking.winners() == []
 }
