@@ -139,7 +139,17 @@ test "a question that a snapshot lists twice, either way round, is open once" {
 type Key = a | b | c | d
 
 test "any snapshot is refused, or gives a ranking that can be finished" (drawn: Snapshot<Key>) {
-  snapshot = Snapshot { ..drawn, items: copy Key.all }
+  var snapshot = Snapshot { ..drawn, items: copy Key.all }
+
+  // Nearly all that are drawn have an item twice somewhere, so each is also tried with that mended.
+  if each(false, true) {
+    snapshot.settled = Set.of(drawn.settled).keys()
+    snapshot.pending = Set.of(drawn.pending).keys().filter(key => not drawn.settled.has(key))
+    snapshot.answers.retain(answer => answer.first != answer.second)
+    snapshot.asked.retain(question => question.first != question.second)
+    snapshot.unanswered.retain(question => question.first != question.second)
+  }
+
   var ranking = Ranking.restore(snapshot) catch _ { return }
   for _ in 0..6 {
     _ = ranking.ask()
