@@ -92,6 +92,10 @@ fn Model.was_accepted(self, answer: Answer<Int>) -> Bool {
   @accepted.has(answer) or @accepted.has(turned(answer))
 }
 
+fn Model.other_answers(self, first: Int, second: Int) -> List<Answer<Int>> {
+  @accepted.filter(other => [other.first, other.second].sorted() != [first, second].sorted())
+}
+
 fn turned(answer: Answer<Int>) -> Answer<Int> {
   verdict: Verdict = match answer.verdict {
     :beats => :loses_to
@@ -118,6 +122,7 @@ type Step =
   | reply(u8, Verdict)  // To any question that was ever asked, so it may be late or a repeat.
   | correct(Item, Verdict, Item)
   | recant(u8, Verdict)  // Corrects one of the accepted answers.
+  | retract(Item, Item)
 
 type Trial { ranking: Ranking<Int> = Ranking<Int>.new(), model: Model = Model {} }
 
@@ -162,11 +167,12 @@ fn Trial.run(edit self, step: Step) {
       Answer { first, second, .. } = @model.accepted[Int(pick) % @model.accepted.size]
       @correct(first, verdict, second)
     }
+    :retract(first, second) => @retract(first, second)
   }
 
   // No step unsettles more items than it has to.
   unsettled = settled_before.count(item => @ranking.pending().has(item))
-  if step is :undo(_) | :correct(_, _, _) | :recant(_, _) {
+  if step is :undo(_) | :correct(_, _, _) | :recant(_, _) | :retract(_, _) {
     expect settled_before.size - unsettled == @model.most_in_order(settled_before)
   } else {
     expect unsettled == 0
@@ -188,12 +194,33 @@ fn Trial.undo(edit self, pick: u8) {
   @model.worlds = worlds_that_fit(all_worlds, @model.accepted)
 }
 
+fn Trial.retract(edit self, first: Int, second: Int) {
+  before = @ranking
+  others = @model.other_answers(first, second)
+  if not @model.added.has(first) or not @model.added.has(second) {
+    expect @ranking.retract(first, second) fails :never_added(_)
+  } else if first == second {
+    expect @ranking.retract(first, second) fails :compared_with_itself(_)
+  } else if others == @model.accepted {
+    expect @ranking.retract(first, second) fails :never_answered(_, _)
+  } else {
+    @ranking.retract(first, second)
+    @model.accepted = others
+    @model.worlds = worlds_that_fit(all_worlds, others)
+
+    var struck = before.snapshot()
+    struck.answers.retain(answer => @model.was_accepted(answer))
+    expect @ranking.snapshot() == Ranking.restore(struck).snapshot()
+    return
+  }
+
+  expect @ranking == before
+}
+
 fn Trial.correct(edit self, first: Int, verdict: Verdict, second: Int) {
   before = @ranking
   answer = Answer { first, verdict, second }
-  others = @model.accepted.filter(
-    other => [other.first, other.second].sorted() != [first, second].sorted()
-  )
+  others = @model.other_answers(first, second)
   worlds = worlds_that_fit(all_worlds, others + [answer])
   if not @model.added.has(first) or not @model.added.has(second) {
     expect @ranking.correct(first, verdict, second) fails :never_added(_)
@@ -392,13 +419,14 @@ test "long sessions give the model's results" {
 // The sessions above seldom have enough answers for a correction to contradict the others.
 test "sessions with many corrections give the model's results" {
   set_time_limit(120s)
+  retracts = each(false, true)
   for seed in 0..300 {
     var rng = random.new(u64(seed)), trial = Trial {}
     for item in 0..item_count { trial.run(:add(item)) }
     for _ in 0..40 {
       (item, other) = (Item(rng.below(item_count)), Item(rng.below(item_count)))
       verdict = Verdict.all[rng.below(3)]
-      trial.run(match rng.below(16) {
+      trial.run(match rng.below(if retracts { 19 } else { 16 }) {
         0 => :remove(item)
         1..=2 => :put_back(item)
         3..=4 => :ask(item, other)
@@ -407,7 +435,8 @@ test "sessions with many corrections give the model's results" {
         8 => :restart
         9 => :set_places(Places.of(rng.below(6) - 1))
         10..=11 => :correct(item, verdict, other)
-        else => :recant(u8(rng.below(256)), verdict)
+        12..=15 => :recant(u8(rng.below(256)), verdict)
+        else => :retract(item, other)
       })
     }
 
