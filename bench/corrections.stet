@@ -1,5 +1,5 @@
-// Times corrections in a full ranking of as many items as its argument says. The smaller number is
-// the better item.
+// Times correcting answers, and taking them back, in a full ranking of as many items as its
+// argument says. The smaller number is the better item.
 import askrank { Ranking }
 import random
 
@@ -35,15 +35,21 @@ fn every_pair(item_count: Size) -> Ranking<Int> {
 // It swaps neighbors, since only an answer of their own can have put them in order.
 fn measure(name: Str, take ranking: Ranking<Int>, item_count: Size) {
   ranking.set_places(item_count)
-  var longest = 0s
+  var to_retract = 0s, to_correct = 0s
   for item in [0, item_count / 2, item_count - 2] {
+    var undone = copy ranking
     start = Clock.monotonic()
+    undone.retract(item, item + 1)
+    retracted = Clock.monotonic()
     ranking.correct(item + 1, :beats, item)
-    longest = max(longest, Clock.monotonic() - start)
+    to_retract = max(to_retract, retracted - start)
+    to_correct = max(to_correct, Clock.monotonic() - retracted)
+    if undone.verdict(item, item + 1) is not none { panic("it wasn't taken back") }
     if ranking.verdict(item + 1, item) != :beats { panic("it wasn't corrected") }
   }
 
-  Console.print("{item_count} items, {name}: {longest.ms()} ms at most")
+  Console.print("{item_count} items, {name}, to correct: {to_correct.ms()} ms at most")
+  Console.print("{item_count} items, {name}, to retract: {to_retract.ms()} ms at most")
 }
 
 fn main() -> u8 {

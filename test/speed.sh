@@ -9,8 +9,8 @@ stet build bench/main.stet -o "$folder/bench"
 cat "$folder/printed"
 test "$(grep -Ec ', [0-9]{1,3} ms at most$' "$folder/printed")" = 2
 
-# So does a correction in a full ranking of 1,000, even if every pair has been answered.
+# So do `correct` and `retract` in a full ranking of 1,000, even if every pair has been answered.
 stet build bench/corrections.stet -o "$folder/corrections"
 "$folder/corrections" 1000 > "$folder/printed"
 cat "$folder/printed"
-test "$(grep -Ec ': [0-9]{1,3} ms at most$' "$folder/printed")" = 2
+test "$(grep -Ec ': [0-9]{1,3} ms at most$' "$folder/printed")" = 4

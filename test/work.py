@@ -27,6 +27,7 @@ LIMITS = {
     "r.set_places(3)": 16 * 2,
     "r.snapshot()": 16 * 2,
     "r.correct(1, :beats, 0)": 16 * 2,
+    "r.retract(0, 1)": 16 * 2,
     "Ranking.restore(r.snapshot())": 16 * 6,
 }
 
