@@ -1,0 +1,39 @@
+#!/bin/sh
+# Copies README.md's loop of asking and answering into a project of its own, and tests it there.
+set -eu
+
+package=$PWD
+project=$(mktemp -d)
+trap 'rm -rf "$project"' EXIT
+cd "$project"
+stet new . tool empty
+stet add "$package" local/askrank
+
+# Its passes are counted, so that a loop which spins fails at once.
+loop=$(sed -n '/^  while /,/^  }/p' "$package/README.md" |
+  awk '{ print } NR == 1 { print "    passes += 1; expect passes <= 100" }')
+
+cat > src/main.tests <<END
+import local/askrank { Question, Ranking }
+
+// In the guide, the larger number wins.
+fn run_guide_loop(edit entries: Ranking<Int>) {
+  var passes = 0
+$loop
+}
+
+test "the loop ends after a correction has reopened a question" {
+  (a, b, c) = (2, 1, 3)
+  var entries = Ranking<Int>.new()
+  for key in [a, b, c] { entries.add(key) }
+  _ = entries.ask()
+  entries.answer(a, :beats, b)
+  entries.answer(b, :beats, c)
+  entries.correct(c, :beats, b)
+  expect entries.ask() == [] and entries.open_questions() == [Question { first: c, second: a }]
+  run_guide_loop(edit entries)
+  expect entries.order() == [[c], [a], [b]]
+}
+END
+
+stet test --thorough
