@@ -48,16 +48,19 @@ fn main() {
   for score in [61, 87, 45, 93, 70, 52] { entries.add(score) }
 
   while not entries.is_complete() {
-    for question in entries.ask() {
-      (a, b) = (question.first, question.second)
-      entries.answer(a, if a > b { :beats } else { :loses_to }, b)  // A judge would say.
-    }
+    _ = entries.ask(1)
+    question = entries.open_questions()[0]  // There's always one, until the ranking is complete.
+    (a, b) = (question.first, question.second)
+    entries.answer(a, if a > b { :beats } else { :loses_to }, b)  // A judge would say.
   }
 
   Console.print("{entries.winners()}")     // 93, 87
   Console.print("{entries.in_running()}")  // 87, 93
 }
 ```
+
+The loop takes each question from `open_questions`, because `ask` never repeats one that's needed
+again. So it also ends after an answer is corrected or taken back, or when an item comes back.
 
 All that tie for the last place win, so there may be more winners than places. The other items may
 stay pending for good, and answers about them are still accepted or refused as usual. An item is back
