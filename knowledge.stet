@@ -183,7 +183,7 @@ pub fn Knowledge.without(self, a: Id, b: Id) -> Knowledge {
   }
 
   links = @links.filter(link => not link.is_between(a, b))
-  var successors = @successors
+  var successors = copy @successors
   successors[a].retain(id => id != b)
   successors[b].retain(id => id != a)
 

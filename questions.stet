@@ -86,11 +86,7 @@ pub fn Questions.ask(edit self, board: Board, limit: Size, crowding: Size) -> Li
   var open = @open(board), waiting = BitSet.new(), crowds = Map<Id, Int>()
   for at, pair in open {
     invariant every _, crowd in crowds { 0 <= crowd <= at }
-    invariant every id: Id {
-      if waiting.has(id) {
-        any other in open { id == other.item or id == other.pivot }
-      }
-    }
+    invariant are_all_in(waiting, open)
 
     waiting.add(pair.item)
     waiting.add(pair.pivot)
@@ -103,6 +99,7 @@ pub fn Questions.ask(edit self, board: Board, limit: Size, crowding: Size) -> Li
   var chosen = List<Pair>()
   for at, item in turns {
     invariant open == @open(board) + chosen
+    invariant are_all_in(waiting, open)
     invariant every _, crowd in crowds { 0 <= crowd <= open.size }
     invariant if open.size <= crowding {
       every done in turns[..at] {
@@ -173,6 +170,14 @@ pub spec fn is_needed(board: Board, pair: Pair) -> Bool {
 // Whether a pair has this item, or one that ties with it.
 pub spec fn is_about(knowledge: Knowledge, pair: Pair, id: Id) -> Bool {
   knowledge.ties(id, pair.item) or knowledge.ties(id, pair.pivot)
+}
+
+spec fn are_all_in(ids: BitSet, pairs: [Pair]) -> Bool {
+  every id: Id {
+    if ids.has(id) {
+      any pair in pairs { id == pair.item or id == pair.pivot }
+    }
+  }
 }
 
 pub spec fn is_same_pair(a: Pair, b: Pair) -> Bool {

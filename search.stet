@@ -3,7 +3,7 @@ import ./board { Board }
 import ./knowledge { Id }
 
 // What all the searches in one call of `ask` share.
-pub type Search { pivot_count: Size, left_behind: Size, crowding: Size }
+pub type Search { pivot_count: Size, left_behind: Size, pub readonly crowding: Size }
 
 pub fn Search.of(board: Board, crowding: Size) -> Search {
   Search {
@@ -16,6 +16,14 @@ pub fn Search.of(board: Board, crowding: Size) -> Search {
 // Returns the settled item to compare a pending one with, or none if it has to wait. `crowds` has
 // the number of questions that are out about each.
 pub fn Search.pivot(self, board: Board, item: Id, crowds: Map<Id, Int>) -> Id? {
+  claim if @is_for(board) and board.pending.has(item) and result is some(id) {
+    board.is_in_running(id) and not board.knowledge.is_known(item, id)
+  }
+
+  claim if @is_for(board) and board.can_be_asked(item) and result is none {
+    any _, crowd in crowds { crowd > @crowding }
+  }
+
   window = board.window(item)
 
   // It has lost to all that it could be asked about, so it waits for a better item to settle.
@@ -33,3 +41,5 @@ pub fn Search.pivot(self, board: Board, item: Id, crowds: Map<Id, Int>) -> Id? {
   room = min(span, 2 * board.lives(pivot))
   if (crowds.get(pivot) else 0) - room >= @crowding { none } else { pivot }
 }
+
+pub spec fn Search.is_for(self, board: Board) -> Bool { @pivot_count == board.settled_in_running() }
