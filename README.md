@@ -99,10 +99,38 @@ needed, and `ask` won't repeat them. Giving the verdict that's on record changes
   if their verdict follows from others.
 - It never changes another pair's answer, so it fails with `:contradicts(chain)` if those rule the new
   verdict out. One of the answers in the chain must be wrong too, so correct that first. If they hold
-  each other in place, as three answers that three items all tie do, undo one as shown below.
+  each other in place, as three answers that three items all tie do, take one back.
 
 In a full ranking of 1,000 items, a correction takes about 3 ms, or 40 ms if every pair has been answered
 (bench/corrections.stet). With 10,000 it takes about half a second, or a few seconds if most items tie.
+
+## Taking an answer back
+
+`retract` undoes the answer about two items, either way round, and puts none in its place. The items
+may be removed or out of the running, and other answers never block it.
+
+```stet
+import local/askrank { Ranking }
+
+fn main() {
+  var essays = Ranking<Text>.new()
+  for title in ["Tides", "Moths", "Salt"] { essays.add(title) }
+  essays.answer("Tides", :beats, "Moths")
+  essays.answer("Tides", :beats, "Salt")
+  essays.answer("Moths", :beats, "Salt")
+
+  // All three really tie. After this correction, the other two answers hold each other in place.
+  essays.correct("Tides", :ties, "Moths")
+  essays.retract("Salt", "Tides")
+  essays.correct("Moths", :ties, "Salt")
+  Console.print("{essays.order()}")  // One tier, with all three.
+}
+```
+
+What's known is then just what follows from the other answers, and as many settled items as can stay
+settled do. Each question that the answer had closed, including its own, is back in `open_questions` if
+it's still needed, and `ask` won't repeat it. In a full ranking of 1,000 items it takes under 10 ms, or
+about 0.1 s if every pair has been answered.
 
 ## The calls
 
@@ -117,6 +145,7 @@ can be anything that a Map's can.
 | `open_questions()` | Lists the questions that were asked and still need an answer, and whose items are both in the running. Use it to reassign a lost one, or to cancel those that have dropped off. |
 | `answer(a, verdict, b)` | Takes `:beats`, `:ties` or `:loses_to` for any two items, asked for or not. It fails with `:contradicts(chain)` if earlier answers rule it out. |
 | `correct(a, verdict, b)` | Replaces the answer that was accepted about two items. It fails with `:never_answered(a, b)` if there's none, and `:contradicts(chain)` if the other answers rule it out. |
+| `retract(a, b)` | Takes back the answer about two items. It fails with `:never_answered(a, b)` if there's none, even if their verdict follows from others. |
 | `order()` | Returns the settled items, best first, as lists of those that tie. |
 | `winners()` | Returns the places that are decided so far, grouped in the same way. It starts at rank 1, and stops at the first place that isn't decided or doesn't matter. |
 | `in_running()` | Lists the items in the running, in the order that they were added. |
@@ -129,10 +158,9 @@ can be anything that a Map's can.
 
 `json` and `bytes` can also write and read a `Question` or an `Answer` by itself.
 
-To undo an answer and put none in its place, strike it from a snapshot's `answers` and restore that. Look
+Striking an answer from a snapshot's `answers` and restoring that undoes it just as `retract` does. Look
 for it by its two items, in either order, since the snapshot may have turned it around: "a loses to b" is
-kept as "b beats a". Any question that it had closed, including its own, is then in `open_questions` again
-while its items are in the running, and `ask` won't repeat it.
+kept as "b beats a".
 
 **If `ask` returns nothing and the ranking isn't complete, it's waiting for `open_questions`.** After a
 correction, an undo or a `put_back`, or when an item is back in the running, those can include questions
@@ -150,25 +178,37 @@ have more judges than questions. These figures are from bench/main.stet, on shuf
 | 1,000 | 8,530 | 8,590 | 8,922 in 31 rounds | 7 µs | 30 ms |
 | 10,000 | 118,459 | 118,986 | 121,513 in 48 rounds | 0.3 ms | 15 s |
 
-With places set, most items need one question, which they lose to the item in the last place. `ask`
-holds back less as more of them go out of the running. These are averages over 20 shuffles with no
-ties, from running the same benchmark with `3/200 10/1000 50/100`:
+With places set, the pending items in the running play a knockout while there are more than two for
+each place left. Its questions may pair two pending items, and the first round takes in nearly all of
+them. These are averages over 20 shuffles with no ties, from running the same benchmark with
+`3/200 10/1000 50/100`:
 
 | Places | One at a time | All that `ask` gives | Longest run |
 |-|-:|-:|-:|
-| 3 of 200 | 220 | 267 in 12 rounds | under 1 ms |
-| 10 of 1,000 | 1,171 | 1,314 in 22 rounds | 20 ms |
-| 50 of 100 | 459 | 448 in 17 rounds | under 1 ms |
+| 3 of 200 | 214 | 236 in 12 rounds | 1 ms |
+| 10 of 1,000 | 1,089 | 1,180 in 19 rounds | 60 ms |
+| 50 of 100 | 459 | 446 in 18 rounds | 1 ms |
+
+Finding the winners one after another costs about ten questions for each further place, whether you
+raise the number or remove each winner. These are the questions so far, for 1,000 shuffled items
+(bench/places.stet):
+
+| Places found | In steps of 1, one at a time | In steps of 1, in rounds | In steps of 10, one at a time | In steps of 10, in rounds |
+|-:|-:|-:|-:|-:|
+| 10 | 1,088 | 1,098 | 1,089 | 1,176 |
+| 50 | 1,471 | 1,542 | 1,487 | 1,708 |
+| 1,000 | 9,560 | 10,674 | 10,121 | 10,477 |
 
 There, each round's questions are all answered, in the order that they were asked, before the next
-`ask`. When the item in the last place goes out of the running, every question about it closes, and
-`ask` replaces those that are still unanswered. So if you call `ask` after each answer, limit it to
-the judges who are free. With ten judges, 10 of 1,000 takes about 1,400 questions, but with no limit it
-takes about 3,000, or 6,000 if you also cancel those that close.
+`ask`. You can also call it with no limit after each answer. For 10 of 1,000 that were added worst first,
+that hands out about 1,100 questions if the newest is always answered next, and 1,300 if it's the oldest
+or a random one. It's 1,600 if it's the one whose first item is strongest, and 2,100 for the weakest.
+Cancelling those that close makes little difference. Ever better entries that arrive during the judging
+cost more, since each takes a place for a while: up to about 9,000 questions for 10 of 1,000.
 
 Besides the answers and questions, it keeps a bit for each pair of items that were ever added, which is
-13 MB for 10,000, and setting a number of places reads them all, which then takes half a second. So it
-suits up to some thousands of items, and not millions.
+13 MB for 10,000, and setting places when none were set reads them all, which then takes half a
+second. So it suits up to some thousands of items, and not millions.
 
 ## What's proved
 
@@ -179,8 +219,9 @@ An *outcome* is one way that all the items could end up ranked, ties included.
   removed, or an answer is corrected or undone. An item only enters or leaves the ranking when it's
   passed to `add`, `remove` or `put_back`.
 - **What's known.** The answers on record are exactly those that `answer` accepted, as they were last
-  corrected. `verdict` gives just what's true of every outcome that fits them. No call but `correct`
-  changes a verdict that's known, so a late answer or a removal can't overturn a placement.
+  corrected, less those taken back. `verdict` gives just what's true of every outcome that fits them. Only
+  `correct` and `retract` change a verdict that's known, so a late answer or a removal can't overturn a
+  placement.
 - **Refusals.** An answer about two different items that were added is refused exactly when another
   verdict is already known, and a refusal changes nothing. Its chain is made of accepted answers, joins
   up from one of the two items to the other, and rules the answer out by itself. No shorter chain has
@@ -191,12 +232,16 @@ An *outcome* is one way that all the items could end up ranked, ties included.
 - **Refused corrections.** A correction is refused exactly when its pair has no answer, or the other
   answers rule it out. In the second case, it gives a shortest chain of them. A refusal changes nothing.
   Giving the verdict that's on record succeeds, and changes nothing either.
+- **Taking back.** `retract` succeeds exactly when its pair has an answer on record, and a refusal changes
+  nothing. It drops that answer, and changes or drops no other. What's known is then just what follows
+  from the others. The items, the number of places and the record of what was asked stay as they are.
 - **The running.** `in_running` has just the items whose best rank is within the places. Only
   `set_places` changes the number, and it changes no answer, verdict or record of what was asked, and
   settles or unsettles no item.
 - **Questions.** `ask` never returns a pair whose verdict is known, that has an item out of the running,
   or that it has returned before, either way round. `open_questions` lists, once each, just those that
-  were asked, aren't known and have both items in the running.
+  were asked, aren't known and have both items in the running. No ranking holds a question that pairs an
+  item with itself, even after a restart.
 - **Progress.** If any item in the running is pending, a question is open after `ask`, unless its limit
   is 0. Asking and answering open questions in turn comes to an end with every item in the running
   settled, whatever the answers are.
@@ -239,7 +284,9 @@ Most of these are tested against a model that lists every possible ranking of fi
   `winners`, `pending` and `in_running` list no item twice, and that no tier is empty.
 - That a restart keeps those orders and the pending items' turns, that a snapshot which makes no sense
   is refused, and that questions and snapshots read back from JSON and bytes, including older snapshots.
-- That an undo or a correction leaves as many items settled as it can.
+- That an undo or a correction leaves as many items settled as it can, and that `retract` leaves the same
+  ones as striking the answer from a snapshot.
+- That the loop in this guide, as it's written here, completes the ranking whatever came before.
 - That calls stay quick when nearly every pair has been answered, and that 10 of 1,000 takes under a
-  second, as does a correction among 1,000.
+  second, as does correcting an answer or taking one back among 1,000.
 - Which refusal a bad key gets, which keys a refusal names, and how each refusal reads.

@@ -38,3 +38,7 @@ check_example 3 <<'END'
 Salt or Tides?
 there's no answer about Tides and Salt to correct
 END
+
+check_example 4 <<'END'
+[["Tides", "Moths", "Salt"]]
+END
