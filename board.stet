@@ -162,7 +162,6 @@ fn Board.rebuilt(self, take knowledge: Knowledge, settled: [Id]) -> Board {
   proof lists_each_once(self)
   prove every id: Id { ids.count_of(id) == Int(@has(id)) }
   for at, id in ids {
-    invariant identical(board.knowledge, old knowledge)
     invariant every other: Id { board.has(other) == ids[..at].has(other) }
 
     board.enter_at(id, board.pending.size)
