@@ -96,7 +96,8 @@ pub type Ranking<K: Key + Copy + Owned> {
   claim @questions.is_valid(@board.knowledge)
   // An answer that's accepted holds until an answer is corrected or taken back.
   claim every pub method except [correct, retract] { @keeps_verdicts(old self) }
-  // Items only come and go when the caller says so, and only those two calls unsettle one.
+  // Items only come and go when the caller says so, and only replacing or dropping an answer
+  // unsettles one.
   claim every pub method except [add, remove, put_back] { @has_same_items(old self) }
   claim every pub method except [correct, retract] { @keeps_settled(old self) }
   // Only `answer` records an answer, only `correct` replaces one, and only `retract` drops one.

@@ -138,6 +138,8 @@ pub fn Board.entry_order(self, ids: [Id]) -> List<Id> {
 // order now, so they're sorted again to find the most that can stay settled.
 pub fn Board.revised(self, take knowledge: Knowledge) -> Board {
   require knowledge.size() == @knowledge.size()
+  claim identical(result.knowledge, knowledge) and result.places() == @places()
+  claim every id: Id { result.has(id) == @has(id) }
 
   settled = knowledge.best_first(@settled)
   @rebuilt(knowledge, settled)
