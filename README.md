@@ -139,7 +139,7 @@ can be anything that a Map's can.
 
 | Call | What it does |
 |-|-|
-| `add(key)` | Adds an item. A key stands for one item for good, so give a revised item a new one. |
+| `add(key)` | Adds an item. A key stands for one item for good, so it's refused if it was ever added before, even if its item has been removed. Give a revised item a new key. |
 | `set_places(number)`, `places()` | Set and read how many places matter. It's `none` in a new ranking, which keeps every item in the running, and 0 keeps none in. Changing it loses no answer. |
 | `ask(limit, crowding)` | Returns new questions, at most one for each pending item in the running. Both arguments are optional. Call it again after any change. |
 | `open_questions()` | Lists the questions that were asked and still need an answer, and whose items are both in the running. Use it to reassign a lost one, or to cancel those that have dropped off. |
@@ -150,10 +150,10 @@ can be anything that a Map's can.
 | `winners()` | Returns the places that are decided so far, grouped in the same way. It starts at rank 1, and stops at the first place that isn't decided or doesn't matter. |
 | `in_running()` | Lists the items in the running, in the order that they were added. |
 | `pending()`, `is_complete()`, `has(key)` | Say which items are still to settle, whether none in the running is, and whether an item is in the ranking. |
-| `ranks(key)` | Returns the best and worst rank that an item could still take. Ties share a rank, as in 1, 2, 2, 4. |
+| `ranks(key)` | Returns the best and worst rank that an item could still take. Ties share a rank, as in 1, 2, 2, 4. Even a settled item's rank can move while others are pending. |
 | `bounds(key)` | Returns the nearest settled items that it's known to come after and before. |
 | `verdict(a, b)` | Returns how two items compare, if that's known. |
-| `remove(key)`, `put_back(key)` | Take an item out and return it. Answers about it still count while it's out, even late ones. |
+| `remove(key)`, `put_back(key)` | Take an item out, and return it with all that's known of it. Answers about it still count while it's out, even late ones. |
 | `snapshot()`, `Ranking.restore(snapshot)` | Turn a ranking into plain data, which `json` and `bytes` can write, and back. |
 
 `json` and `bytes` can also write and read a `Question` or an `Answer` by itself.
