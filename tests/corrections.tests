@@ -1,21 +1,7 @@
 // A judge presses the wrong button, and the organizer corrects the answer or takes it back.
 import askrank { Answer, Question, Ranking, Ranks, Snapshot, Verdict }
 import json
-
-// Each letter is an item, and each word is an answer, so "AB" says that A beats B.
-fn judged(letters: Str, wins: Str) -> Ranking<Text> {
-  var ranking = Ranking<Text>.new()
-  for letter in letters.chars { ranking.add("{letter}") }
-  for word in wins.words() { ranking.answer(word[..1], :beats, word[1..]) }
-  ranking
-}
-
-fn question(first: Text, second: Text) -> Question<Text> { Question { first, second } }
-
-fn win(first: Text, second: Text) -> Answer<Text> { Answer { first, verdict: :beats, second } }
-
-// Writes tiers like "A BC D", where B and C tie.
-fn spelled(tiers: [List<Text>]) -> Text { tiers.map(tier => tier.join("")).join(" ") }
+import ./letters { judged, question, spelled, win }
 
 test "an answer is corrected to each verdict in turn, either way round" {
   var ranking = judged("AB", "AB")

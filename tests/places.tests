@@ -2,6 +2,7 @@
 import askrank { Answer, Question, Ranking, Ranks, Refusal, Snapshot }
 import bytes
 import json
+import ./letters { question, spelled, win }
 
 fn four_entries(places: Size?) -> Ranking<Text> {
   var ranking = Ranking<Text>.new()
@@ -9,13 +10,6 @@ fn four_entries(places: Size?) -> Ranking<Text> {
   for key in ["A", "B", "C", "D"] { ranking.add(key) }
   ranking
 }
-
-fn question(first: Text, second: Text) -> Question<Text> { Question { first, second } }
-
-fn win(first: Text, second: Text) -> Answer<Text> { Answer { first, verdict: :beats, second } }
-
-// Writes tiers like "A BC D", where B and C tie.
-fn spelled(tiers: [List<Text>]) -> Text { tiers.map(tier => tier.join("")).join(" ") }
 
 fn running(ranking: Ranking<Text>) -> Text { ranking.in_running().join("") }
 
