@@ -146,6 +146,17 @@ test "two items that tie aren't both asked about" {
   expect ranking.ask().size == 1 and ranking.ask() == []
 }
 
+test "an item may be asked about one that ties with a pivot that has left" {
+  var ranking = ranking_of("abx")
+  tell(edit ranking, "a=b")
+  expect ranking.ask() == questions_in("xb")
+  ranking.remove('b')
+  expect ranking.ask() == questions_in("xa")
+  expect ranking.put_back('b') and ranking.open_questions() == questions_in("xb xa")
+  tell(edit ranking, "x>a")
+  expect ranking.open_questions() == [] and spelled(ranking) == "x ab"
+}
+
 test "the caller sets how many questions are out at once" {
   var ranking = ranking_of("abcdefghijkl")
   expect ranking.ask(0) == [] and ranking.ask(2).size == 2

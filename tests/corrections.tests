@@ -1,7 +1,7 @@
 // A judge presses the wrong button, and the organizer corrects the answer or takes it back.
 import askrank { Answer, Question, Ranking, Ranks, Snapshot, Verdict }
 import json
-import ./letters { judged, question, spelled, win }
+import ./letters { judged, question, spelled, tie, win }
 
 test "an answer is corrected to each verdict in turn, either way round" {
   var ranking = judged("AB", "AB")
@@ -155,4 +155,40 @@ test "an item is back in the running once the answer that put it out is taken ba
   ranking.set_places(1)
   ranking.retract("C", "A")
   expect ranking.in_running() == ["A", "C"] and ranking.winners() == []
+}
+
+test "what rested on a tie is no longer known once it's retracted" {
+  var ranking = judged("ABC", "")
+  ranking.answer("A", :ties, "B")
+  ranking.answer("B", :beats, "C")
+  ranking.retract("B", "A")
+  expect ranking.verdict("A", "C") is none and spelled(ranking.order()) == "B C"
+  expect ranking.pending() == ["A"] and ranking.ranks("A") == Ranks { best: 1, worst: 3 }
+  expect ranking.ask() == [question("A", "C")]
+}
+
+test "retracting a corrected answer doesn't bring the first one back" {
+  var ranking = judged("AB", "AB")
+  ranking.correct("B", :beats, "A")
+  ranking.retract("A", "B")
+  expect ranking.verdict("A", "B") is none
+
+  var refusals = List<Text>()
+  ranking.retract("A", "B") catch refusal { refusals.push("{refusal}") }
+  ranking.correct("A", :beats, "B") catch refusal { refusals.push("{refusal}") }
+  text: Text = "there's no answer about A and B to correct"
+  expect refusals == [text, text]
+
+  ranking.answer("A", :beats, "B")
+  expect spelled(ranking.order()) == "A B"
+}
+
+test "a snapshot lists an answer last once it's corrected, or is retracted and given again" {
+  var ranking = judged("ABCD", "AB BC CD")
+  ranking.correct("A", :ties, "B")
+  expect ranking.snapshot().answers == [win("B", "C"), win("C", "D"), tie("A", "B")]
+  ranking.retract("B", "C")
+  ranking.answer("C", :loses_to, "B")
+  expect ranking.snapshot().answers == [win("C", "D"), tie("A", "B"), win("B", "C")]
+  expect spelled(ranking.order()) == "AB C D"
 }

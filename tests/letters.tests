@@ -13,5 +13,7 @@ pub fn question(first: Text, second: Text) -> Question<Text> { Question { first,
 
 pub fn win(first: Text, second: Text) -> Answer<Text> { Answer { first, verdict: :beats, second } }
 
+pub fn tie(first: Text, second: Text) -> Answer<Text> { Answer { first, verdict: :ties, second } }
+
 // Writes tiers like "A BC D", where B and C tie.
 pub fn spelled(tiers: [List<Text>]) -> Text { tiers.map(tier => tier.join("")).join(" ") }

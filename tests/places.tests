@@ -3,6 +3,7 @@ import askrank { Answer, Question, Ranking, Ranks, Refusal, Snapshot }
 import bytes
 import json
 import ./letters { question, spelled, win }
+import ./numbers { entries, judge, top }
 
 fn four_entries(places: Size?) -> Ranking<Text> {
   var ranking = Ranking<Text>.new()
@@ -110,4 +111,56 @@ test "clearing the number carries on to a full order" {
   expect ranking.ask() == [asked]
   expect json.decode<Question<Text>>(json.encode(asked)) == asked
   expect bytes.try_decode<Question<Text>>(bytes.encode(asked)) == asked
+}
+
+test "an item whose rival leaves gets a new question, and both are open once the rival is back" {
+  var ranking = four_entries(1)
+  (c_or_b, d_or_a, c_or_a) = (question("C", "B"), question("D", "A"), question("C", "A"))
+  expect ranking.ask() == [c_or_b, d_or_a]
+  ranking.remove("B")
+  expect ranking.open_questions() == [d_or_a] and ranking.ask() == [c_or_a]
+  expect ranking.put_back("B") and ranking.ask() == []
+  expect ranking.open_questions() == [c_or_b, d_or_a, c_or_a]
+  ranking.answer("A", :beats, "C")
+  expect ranking.open_questions() == [d_or_a] and ranking.ask() == [question("B", "A")]
+}
+
+fn sixteen_entries(places: Size) -> Ranking<Int> {
+  var ranking = Ranking<Int>.new()
+  ranking.set_places(places)
+  for item in entries(16, :best_first) { ranking.add(item) }
+  ranking
+}
+
+test "a knockout in which all tie takes one question for each item but the first" {
+  var ranking = sixteen_entries(1), questions = 0
+  while not ranking.is_complete() {
+    round = ranking.ask()
+    expect not round.is_empty()
+    for Question { first, second } in round { ranking.answer(first, :ties, second) }
+    questions += round.size
+  }
+
+  expect questions == 15 and ranking.winners() == [entries(16, :best_first)]
+}
+
+test "a knockout that's restored partway through a round goes on to ask the same questions" {
+  var ranking = sixteen_entries(2)
+  round = ranking.ask()
+  expect round.size == 8
+  for asked in round[..4] { judge(edit ranking, asked) }
+  var restored = Ranking.restore(json.decode<Snapshot<Int>>(json.encode(ranking.snapshot())))
+  expect restored.open_questions() == round[4..]
+
+  while not ranking.is_complete() {
+    expect restored.ask() == ranking.ask()
+    open = ranking.open_questions()
+    expect not open.is_empty() and restored.open_questions() == open
+    for asked in open {
+      judge(edit ranking, asked)
+      judge(edit restored, asked)
+    }
+  }
+
+  expect restored.is_complete() and restored.winners() == top(2) and ranking.winners() == top(2)
 }

@@ -120,12 +120,17 @@ test "a snapshot that makes no sense is refused" {
   expect Ranking.restore(Snapshot { ..good, asked: [stray] }) fails :never_added("fern")
 }
 
-test "a snapshot with a question that pairs an item with itself is refused" {
+test "a snapshot with a question or an answer that pairs an item with itself is refused" {
   var ranking = Ranking<Text>.new()
   for key in ["A", "B"] { ranking.add(key) }
   var snapshot = ranking.snapshot()
   question = Question<Text> { first: "A", second: "A" }
-  if each(true, false) { snapshot.unanswered.push(question) } else { snapshot.asked.push(question) }
+  match each(0..3) {
+    0 => snapshot.unanswered.push(question)
+    1 => snapshot.asked.push(question)
+    else => snapshot.answers.push(Answer<Text> { first: "A", verdict: :ties, second: "A" })
+  }
+
   expect Ranking.restore(snapshot) fails :compared_with_itself("A")
 }
 
