@@ -1,7 +1,7 @@
 // An organizer asks with no limit after every answer. The smaller number is the better item.
 import askrank { Question, Ranking }
 import random
-import ./numbers { Arrival, entries, judge, top }
+import ../support/numbers { Arrival, entries, judge, top }
 
 // Which of the questions that were handed out gets answered next. The first two go by its first
 // item.

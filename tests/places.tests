@@ -3,7 +3,7 @@ import askrank { Answer, Question, Ranking, Ranks, Refusal, Snapshot }
 import bytes
 import json
 import ./letters { question, spelled, win }
-import ./numbers { entries, judge, top }
+import ../support/numbers { entries, judge, ranking_of, top }
 
 fn four_entries(places: Size?) -> Ranking<Text> {
   var ranking = Ranking<Text>.new()
@@ -125,15 +125,8 @@ test "an item whose rival leaves gets a new question, and both are open once the
   expect ranking.open_questions() == [d_or_a] and ranking.ask() == [question("B", "A")]
 }
 
-fn sixteen_entries(places: Size) -> Ranking<Int> {
-  var ranking = Ranking<Int>.new()
-  ranking.set_places(places)
-  for item in entries(16, :best_first) { ranking.add(item) }
-  ranking
-}
-
 test "a knockout in which all tie takes one question for each item but the first" {
-  var ranking = sixteen_entries(1), questions = 0
+  var ranking = ranking_of(entries(16, :best_first), 1), questions = 0
   while not ranking.is_complete() {
     round = ranking.ask()
     expect not round.is_empty()
@@ -145,7 +138,7 @@ test "a knockout in which all tie takes one question for each item but the first
 }
 
 test "a knockout that's restored partway through a round goes on to ask the same questions" {
-  var ranking = sixteen_entries(2)
+  var ranking = ranking_of(entries(16, :best_first), 2)
   round = ranking.ask()
   expect round.size == 8
   for asked in round[..4] { judge(edit ranking, asked) }

@@ -1,6 +1,6 @@
 // An organizer finds the winners one after another. The smaller number is the better item.
 import askrank { Ranking }
-import ./numbers { Arrival, entries, judge, top }
+import ../support/numbers { Arrival, entries, ranking_of, top }
 
 // How the organizer moves on to the next winners.
 type Advance = raise_places | remove_winners
@@ -13,21 +13,12 @@ type Contest {
 }
 
 fn Contest.new(items: [Int], places: Size, at_once: Size) -> Contest {
-  var ranking = Ranking<Int>.new()
-  ranking.set_places(places)
-  for item in items { ranking.add(item) }
-  Contest { ranking, at_once }
+  Contest { ranking: ranking_of(items, places), at_once }
 }
 
 // Returns all the winners so far.
 fn Contest.complete(edit self) -> List<List<Int>> {
-  while not @ranking.is_complete() {
-    round = @ranking.ask(@at_once)
-    expect not round.is_empty()
-    for question in round { judge(edit @ranking, question) }
-    @questions += round.size
-  }
-
+  @questions += numbers.complete(edit @ranking, @at_once).questions
   @removed + @ranking.winners()
 }
 
