@@ -1,32 +1,19 @@
 // Times correcting answers, and taking them back, in a full ranking of as many items as its
 // argument says. The smaller number is the better item.
 import askrank { Ranking }
-import random
-
-fn shuffled(item_count: Size) -> Ranking<Int> {
-  var items = List.filled_by(item_count, i => i), rng = random.new(1), ranking = Ranking<Int>.new()
-  rng.shuffle(edit items)
-  for item in items { ranking.add(item) }
-  ranking
-}
+import ../support/numbers { complete, entries, ranking_of }
 
 fn as_asked(item_count: Size) -> Ranking<Int> {
-  var ranking = shuffled(item_count)
-  while not ranking.is_complete() {
-    for question in ranking.ask() {
-      (a, b) = (question.first, question.second)
-      ranking.answer(min(a, b), :beats, max(a, b))
-    }
-  }
-
+  var ranking = ranking_of(entries(item_count, :shuffled, 1))
+  complete(edit ranking, Size.largest())
   ranking
 }
 
 // The farthest pairs are answered first, so no answer follows from those before it.
 fn every_pair(item_count: Size) -> Ranking<Int> {
-  var ranking = shuffled(item_count)
+  var ranking = ranking_of(entries(item_count, :shuffled, 1))
   for gap in reverse 1..item_count {
-    for item in gap..item_count { ranking.answer(item - gap, :beats, item) }
+    for item in 1..=item_count - gap { ranking.answer(item, :beats, item + gap) }
   }
 
   ranking
@@ -36,7 +23,7 @@ fn every_pair(item_count: Size) -> Ranking<Int> {
 fn measure(name: Str, take ranking: Ranking<Int>, item_count: Size) {
   ranking.set_places(item_count)
   var to_retract = 0s, to_correct = 0s
-  for item in [0, item_count / 2, item_count - 2] {
+  for item in [1, item_count / 2 + 1, item_count - 1] {
     var undone = copy ranking
     start = Clock.monotonic()
     undone.retract(item, item + 1)

@@ -1,42 +1,6 @@
 // An organizer asks with no limit after every answer. The smaller number is the better item.
-import askrank { Question, Ranking }
-import random
-import ../support/numbers { Arrival, entries, judge, top }
-
-// Which of the questions that were handed out gets answered next. The first two go by its first
-// item.
-type Choice = weakest | strongest | oldest | newest | at_random
-
-type Desk {
-  ranking: Ranking<Int>,
-  choice: Choice,
-  cancels: Bool,  // Whether a question that closes is taken away from its judge.
-  rng: random.Rng = random.new(1),
-  with_judges: List<Question<Int>> = [],
-  handed_out: Int = 0,
-}
-
-fn Desk.new(places: Size, choice: Choice, cancels: Bool) -> Desk {
-  var ranking = Ranking<Int>.new()
-  ranking.set_places(places)
-  Desk { ranking, choice, cancels }
-}
-
-fn Desk.ask_and_answer_one(edit self) {
-  questions = @ranking.ask()
-  @handed_out += questions.size
-  if @cancels { @with_judges = @ranking.open_questions() } else { @with_judges.extend(questions) }
-
-  at: Int? = match @choice {
-    :weakest => @with_judges.find_max_by(question => question.first)
-    :strongest => @with_judges.find_min_by(question => question.first)
-    :oldest => 0
-    :newest => @with_judges.size - 1
-    :at_random => @rng.below(@with_judges.size)
-  }
-
-  judge(edit @ranking, @with_judges.remove(at else panic("no judge has a question")))
-}
+import ../support/desk { Choice, Desk }
+import ../support/numbers { Arrival, entries, top }
 
 test "the top 10 of 1,000 take few questions, in whatever order they're answered" {
   set_time_limit(120s)
@@ -56,17 +20,6 @@ type Places = Int where 1 <= it <= entry_count / 2
 
 // How many answers come in between one entry and the next.
 type Pace = Int where 0 <= it <= 8
-
-fn Desk.judge_all(edit self, items: [Int], pace: Pace) {
-  for item in items {
-    @ranking.add(item)
-    for _ in 0..pace {
-      if not @ranking.is_complete() { @ask_and_answer_one() }
-    }
-  }
-
-  while not @ranking.is_complete() { @ask_and_answer_one() }
-}
 
 // A full order takes up to 9 questions for each of 512 items.
 test "however entries and answers arrive, places never cost twice what a full order may" (
