@@ -1,6 +1,6 @@
 // Compares the package with a model that does no reasoning. The model lists every way in which five
 // items could be ranked, and strikes out those that an accepted answer rules out.
-import askrank { Answer, Bounds, Question, Ranking, Ranks, Snapshot, Verdict }
+import askrank { Answer, Bounds, Question, Ranking, Ranks, Refusal, Snapshot, Verdict }
 import random
 
 const item_count = 5
@@ -94,6 +94,19 @@ fn Model.was_accepted(self, answer: Answer<Int>) -> Bool {
 
 fn Model.other_answers(self, first: Int, second: Int) -> List<Answer<Int>> {
   @accepted.filter(other => [other.first, other.second].sorted() != [first, second].sorted())
+}
+
+// Why no answer can be about these two keys, whatever it says.
+fn Model.refusal_of_keys(self, first: Int, second: Int) -> Refusal<Int>? {
+  if not @added.has(first) { return :never_added(first) }
+  if not @added.has(second) { return :never_added(second) }
+  if first == second { :compared_with_itself(first) } else { none }
+}
+
+// Why there's no answer about these two keys to correct or retract.
+fn Model.refusal_to_change(self, first: Int, second: Int) -> Refusal<Int>? {
+  if @refusal_of_keys(first, second) is some(refusal) { return refusal }
+  if @other_answers(first, second) == @accepted { :never_answered(first, second) } else { none }
 }
 
 fn turned(answer: Answer<Int>) -> Answer<Int> {
@@ -194,57 +207,58 @@ fn Trial.undo(edit self, pick: u8) {
   @model.worlds = worlds_that_fit(all_worlds, @model.accepted)
 }
 
-fn Trial.retract(edit self, first: Int, second: Int) {
-  before = @ranking
-  others = @model.other_answers(first, second)
-  if not @model.added.has(first) or not @model.added.has(second) {
-    expect @ranking.retract(first, second) fails :never_added(_)
-  } else if first == second {
-    expect @ranking.retract(first, second) fails :compared_with_itself(_)
-  } else if others == @model.accepted {
-    expect @ranking.retract(first, second) fails :never_answered(_, _)
-  } else {
-    @ranking.retract(first, second)
-    @model.accepted = others
-    @model.worlds = worlds_that_fit(all_worlds, others)
+// The call has to give just this refusal, and change nothing.
+fn Trial.expect_refusal(
+  self,
+  expected: Refusal<Int>,
+  call: fn(edit Ranking<Int>) fails Refusal<Int>,
+) {
+  var ranking = copy @ranking, refused: Refusal<Int>? = none
+  call(edit ranking) catch refusal { refused = refusal }
+  expect refused == expected and ranking == @ranking
+}
 
-    var struck = before.snapshot()
-    struck.answers.retain(answer => @model.was_accepted(answer))
-    expect @ranking.snapshot() == Ranking.restore(struck).snapshot()
+fn Trial.retract(edit self, first: Int, second: Int) {
+  if @model.refusal_to_change(first, second) is some(refusal) {
+    @expect_refusal(refusal, ranking => ranking.retract(first, second))
     return
   }
 
-  expect @ranking == before
+  var struck = @ranking.snapshot()
+  @ranking.retract(first, second)
+  @model.accepted = @model.other_answers(first, second)
+  @model.worlds = worlds_that_fit(all_worlds, @model.accepted)
+
+  struck.answers.retain(answer => @model.was_accepted(answer))
+  expect @ranking.snapshot() == Ranking.restore(struck).snapshot()
 }
 
 fn Trial.correct(edit self, first: Int, verdict: Verdict, second: Int) {
-  before = @ranking
-  answer = Answer { first, verdict, second }
-  others = @model.other_answers(first, second)
-  worlds = worlds_that_fit(all_worlds, others + [answer])
-  if not @model.added.has(first) or not @model.added.has(second) {
-    expect @ranking.correct(first, verdict, second) fails :never_added(_)
-  } else if first == second {
-    expect @ranking.correct(first, verdict, second) fails :compared_with_itself(_)
-  } else if others == @model.accepted {
-    expect @ranking.correct(first, verdict, second) fails :never_answered(_, _)
-  } else if @model.was_accepted(answer) {
-    @ranking.correct(first, verdict, second)
-  } else {
-    @ranking.correct(first, verdict, second) catch :contradicts(chain) {
-      expect worlds.is_empty() and @ranking == before
-      expect chain.all(link => others.has(link) or others.has(turned(link)))
-      expect worlds_that_fit(all_worlds, chain + [answer]).is_empty()
-      return
-    }
-
-    expect not worlds.is_empty()
-    @model.worlds = worlds
-    @model.accepted = others + [answer]
+  if @model.refusal_to_change(first, second) is some(refusal) {
+    @expect_refusal(refusal, ranking => ranking.correct(first, verdict, second))
     return
   }
 
-  expect @ranking == before
+  before = @ranking
+  answer = Answer { first, verdict, second }
+  if @model.was_accepted(answer) {
+    @ranking.correct(first, verdict, second)
+    expect @ranking == before
+    return
+  }
+
+  others = @model.other_answers(first, second)
+  worlds = worlds_that_fit(all_worlds, others + [answer])
+  @ranking.correct(first, verdict, second) catch :contradicts(chain) {
+    expect worlds.is_empty() and @ranking == before
+    expect chain.all(link => others.has(link) or others.has(turned(link)))
+    expect worlds_that_fit(all_worlds, chain + [answer]).is_empty()
+    return
+  }
+
+  expect not worlds.is_empty()
+  @model.worlds = worlds
+  @model.accepted = others + [answer]
 }
 
 fn Trial.ask(edit self, limit: Size, crowding: Size) {
@@ -275,13 +289,8 @@ fn Trial.ask(edit self, limit: Size, crowding: Size) {
 }
 
 fn Trial.answer(edit self, first: Int, verdict: Verdict, second: Int) {
-  if not @model.added.has(first) or not @model.added.has(second) {
-    expect @ranking.answer(first, verdict, second) fails :never_added(_)
-    return
-  }
-
-  if first == second {
-    expect @ranking.answer(first, verdict, second) fails :compared_with_itself(_)
+  if @model.refusal_of_keys(first, second) is some(refusal) {
+    @expect_refusal(refusal, ranking => ranking.answer(first, verdict, second))
     return
   }
 
