@@ -399,56 +399,84 @@ test "any steps give the model's results" (steps: List<Step>) {
   trial.finish()
 }
 
+type Kind =
+  | add
+  | remove
+  | put_back
+  | ask
+  | set_places
+  | restart
+  | undo
+  | volunteer
+  | reply
+  | correct
+  | recant
+  | retract
+
+// Kinds of step, each with how many chances it has of being drawn.
+type Mix = List<(Kind, Size)>
+
+fn draw_step(edit rng: random.Rng, mix: Mix) -> Step {
+  (item, other) = (Item(rng.below(item_count)), Item(rng.below(item_count)))
+  verdict = Verdict.all[rng.below(3)]
+  kinds = mix.flat_map(((kind, chances)) => List.filled(chances, kind))
+  match kinds[rng.below(kinds.size)] {
+    :add => :add(item)
+    :remove => :remove(item)
+    :put_back => :put_back(item)
+    :ask => :ask(item, other)
+    :set_places => :set_places(Places.of(rng.below(6) - 1))
+    :restart => :restart
+    :undo => :undo(u8(item))
+    :volunteer => :volunteer(item, verdict, other)
+    :reply => :reply(u8(item), verdict)
+    :correct => :correct(item, verdict, other)
+    :recant => :recant(u8(rng.below(256)), verdict)
+    :retract => :retract(item, other)
+  }
+}
+
+// Each session takes the opening steps, and then 40 that are drawn from the mix.
+fn run_sessions(opening: [Step], mix: Mix) {
+  for seed in 0..300 {
+    var rng = random.new(u64(seed)), trial = Trial {}
+    for step in opening { trial.run(step) }
+    for _ in 0..40 { trial.run(draw_step(edit rng, mix)) }
+    trial.finish()
+  }
+}
+
 // Generated lists are mostly short, and seldom leave a question out while items come and go.
 test "long sessions give the model's results" {
   set_time_limit(120s)
-  sets_places = each(false, true)
-  for seed in 0..300 {
-    var rng = random.new(u64(seed)), trial = Trial {}
-    for _ in 0..40 {
-      (item, other) = (Item(rng.below(item_count)), Item(rng.below(item_count)))
-      verdict = Verdict.all[rng.below(3)]
-      trial.run(match rng.below(if sets_places { 16 } else { 14 }) {
-        0..=2 => :add(item)
-        3 => :remove(item)
-        4..=5 => :put_back(item)
-        6..=8 => :ask(item, other)
-        9 => :volunteer(item, verdict, other)
-        10 => :restart
-        11 => :undo(u8(item))
-        12..=13 => :reply(u8(item), verdict)
-        else => :set_places(Places.of(rng.below(6) - 1))
-      })
-    }
-
-    trial.finish()
-  }
+  mix: Mix = [
+    (:add, 3),
+    (:remove, 1),
+    (:put_back, 2),
+    (:ask, 3),
+    (:volunteer, 1),
+    (:restart, 1),
+    (:undo, 1),
+    (:reply, 2),
+    (:set_places, each(0, 2)),
+  ]
+  run_sessions([], mix)
 }
 
 // The sessions above seldom have enough answers for a correction to contradict the others.
 test "sessions with many corrections give the model's results" {
   set_time_limit(120s)
-  retracts = each(false, true)
-  for seed in 0..300 {
-    var rng = random.new(u64(seed)), trial = Trial {}
-    for item in 0..item_count { trial.run(:add(item)) }
-    for _ in 0..40 {
-      (item, other) = (Item(rng.below(item_count)), Item(rng.below(item_count)))
-      verdict = Verdict.all[rng.below(3)]
-      trial.run(match rng.below(if retracts { 19 } else { 16 }) {
-        0 => :remove(item)
-        1..=2 => :put_back(item)
-        3..=4 => :ask(item, other)
-        5 => :volunteer(item, verdict, other)
-        6..=7 => :reply(u8(item), verdict)
-        8 => :restart
-        9 => :set_places(Places.of(rng.below(6) - 1))
-        10..=11 => :correct(item, verdict, other)
-        12..=15 => :recant(u8(rng.below(256)), verdict)
-        else => :retract(item, other)
-      })
-    }
-
-    trial.finish()
-  }
+  mix: Mix = [
+    (:remove, 1),
+    (:put_back, 2),
+    (:ask, 2),
+    (:volunteer, 1),
+    (:reply, 2),
+    (:restart, 1),
+    (:set_places, 1),
+    (:correct, 2),
+    (:recant, 4),
+    (:retract, each(0, 3)),
+  ]
+  run_sessions(List.filled_by(item_count, item => Step.add(item)), mix)
 }
