@@ -2,12 +2,7 @@
 # Copies README.md's loop of asking and answering into a project of its own, and tests it there.
 set -eu
 
-package=$PWD
-project=$(mktemp -d)
-trap 'rm -rf "$project"' EXIT
-cd "$project"
-stet new . tool empty
-stet add "$package" local/askrank
+. test/new_project.sh
 
 # Its passes are counted, so that a loop which spins fails at once.
 loop=$(sed -n '/^  while /,/^  }/p' "$package/README.md" |

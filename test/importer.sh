@@ -2,12 +2,7 @@
 # Runs README.md's examples in a project of its own, as a user would.
 set -eu
 
-package=$PWD
-project=$(mktemp -d)
-trap 'rm -rf "$project"' EXIT
-cd "$project"
-stet new . tool empty
-stet add "$package" local/askrank
+. test/new_project.sh
 
 # Takes an example's number, and reads what it should print.
 check_example() {
