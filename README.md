@@ -276,7 +276,7 @@ terms.stet defines the words that these claims use, and laws.stet has those abou
 
 ### What's only tested
 
-Most of these are tested against a model that lists every possible ranking of five items.
+Most of these are tested against a model that lists every outcome for five items.
 
 - Which questions `ask` chooses and how many it takes, what `crowding` holds back, that a pending item
   gets one at a time, and that items which tie don't get the same one.

@@ -305,8 +305,8 @@ pub fn Ranking.answer(edit self, first: K, verdict: Verdict, second: K) fails Re
 
   // That chain rules the answer out with no help from any other.
   claim if fails :contradicts(chain) {
-    every places: List<Int> {
-      if @fits(places, chain) { @verdict_in(places, first, second) != verdict }
+    every outcome: List<Int> {
+      if @fits(outcome, chain) { @verdict_in(outcome, first, second) != verdict }
     }
   }
 
@@ -337,7 +337,7 @@ pub fn Ranking.correct(edit self, first: K, verdict: Verdict, second: K) fails R
     succeeds and identical(self, old self)
   }
 
-  // The new answer takes the old one's place, and no other is changed or dropped.
+  // The new answer replaces the old one, and no other is changed or dropped.
   claim if succeeds {
     every said: Verdict { @was_answered(first, said, second) == (said == verdict) }
   }
@@ -349,14 +349,14 @@ pub fn Ranking.correct(edit self, first: K, verdict: Verdict, second: K) fails R
 
   // The old answer no longer rules out any outcome, and each of the others still does. So by the
   // claims of `verdict`, what's known is just what follows from those and the new one.
-  claim every places: List<Int> {
+  claim every outcome: List<Int> {
     if succeeds {
-      @allows(places)
-        == ((old self).others_allow(places, first, second)
-          and @verdict_in(places, first, second) == verdict)
+      @allows(outcome)
+        == ((old self).others_allow(outcome, first, second)
+          and @verdict_in(outcome, first, second) == verdict)
     }
   } by {
-    if places.size >= @keys.size { allows_what_fits(self, places) }
+    if outcome.size >= @keys.size { allows_what_fits(self, outcome) }
   }
 
   // A contradiction is refused with a shortest chain of other answers, which rules it out by
@@ -366,8 +366,8 @@ pub fn Ranking.correct(edit self, first: K, verdict: Verdict, second: K) fails R
   }
 
   claim if fails :contradicts(chain) {
-    every places: List<Int> {
-      if @fits(places, chain) { @verdict_in(places, first, second) != verdict }
+    every outcome: List<Int> {
+      if @fits(outcome, chain) { @verdict_in(outcome, first, second) != verdict }
     }
   }
 
@@ -394,12 +394,12 @@ pub fn Ranking.retract(edit self, first: K, second: K) fails Refusal<K> {
   claim if succeeds { @has_all_but(old self, first, second) }
 
   // By the claims of `verdict`, what's known is then just what follows from the other answers.
-  claim every places: List<Int> {
+  claim every outcome: List<Int> {
     if succeeds {
-      @allows(places) == (old self).others_allow(places, first, second)
+      @allows(outcome) == (old self).others_allow(outcome, first, second)
     }
   } by {
-    if places.size >= @keys.size { allows_what_fits(self, places) }
+    if outcome.size >= @keys.size { allows_what_fits(self, outcome) }
   }
 
   (one, other) = @answered_ids(first, second)
@@ -415,8 +415,8 @@ pub fn Ranking.verdict(self, first: K, second: K) -> Verdict? {
   }
 
   // Nothing is made up.
-  claim every places: List<Int> {
-    if result is not none and @allows(places) { result == @verdict_in(places, first, second) }
+  claim every outcome: List<Int> {
+    if result is not none and @allows(outcome) { result == @verdict_in(outcome, first, second) }
   }
 
   // Nothing is missed: if there's no verdict, either item could still beat the other.
@@ -479,8 +479,8 @@ pub fn Ranking.ranks(self, key: K) -> Ranks? {
   claim @is_in_running(key) == (result is some(ranks) and ranks.best <= (@places() else ranks.best))
   claim @is_decided(key) == (result is some(ranks) and ranks.best == ranks.worst)
   claim if result is some(ranks) {
-    every places: List<Int> {
-      if @allows(places) { ranks.best <= @rank_in(places, key) <= ranks.worst }
+    every outcome: List<Int> {
+      if @allows(outcome) { ranks.best <= @rank_in(outcome, key) <= ranks.worst }
     }
   }
 
@@ -582,12 +582,12 @@ fn Ranking.chain_between(self, a: Id, b: Id) -> List<Answer<K>> {
 fn Ranking.chain_down(self, upper: Id, lower: Id) -> List<Answer<K>> {
   require upper != lower, @board.knowledge.is_at_least(upper, lower)
   claim @is_shortest_chain(result, @keys[upper], @keys[lower])
-  claim every places: List<Int> {
-    if @fits(places, result) {
-      knowledge.verdict_in(places, upper, lower) == @board.knowledge.verdict(upper, lower)
+  claim every outcome: List<Int> {
+    if @fits(outcome, result) {
+      knowledge.verdict_in(outcome, upper, lower) == @board.knowledge.verdict(upper, lower)
     }
   } by {
-    chain_forces_verdict(self, places, result, @keys[upper], @keys[lower])
+    chain_forces_verdict(self, outcome, result, @keys[upper], @keys[lower])
   }
 
   links = chains.shortest_chain(@board.knowledge, upper, lower)

@@ -17,7 +17,7 @@ pub type Board {
   cutoff: Cutoff?,                 // It's none unless a number of places is set.
 }
   claim is_in_order(@knowledge, @settled)
-  // No item is lost, or is in two places.
+  // No item is lost, or is listed twice.
   claim every id: Id {
     @settled.count_of(id) + @pending.count_of(id) == Int(@present.has(id))
   }
@@ -282,13 +282,13 @@ pub fn Board.ranks(self, id: Id) -> Ranks {
   claim result.worst == 1 + count_unbeaten(@knowledge, @settled + @pending, id)
 
   // However the open questions are answered, the item's rank will be in this range.
-  claim every places: List<Int> {
-    if @has(id) and @knowledge.allows(places) {
-      result.best <= rank_in(places, @settled + @pending, id) <= result.worst
+  claim every outcome: List<Int> {
+    if @has(id) and @knowledge.allows(outcome) {
+      result.best <= rank_in(outcome, @settled + @pending, id) <= result.worst
     }
   } by {
     prove every other in @settled + @pending { other < @knowledge.size() }
-    rank_is_bounded(@knowledge, places, @settled + @pending, id)
+    rank_is_bounded(@knowledge, outcome, @settled + @pending, id)
   }
 
   // It could take the rank at either end.
@@ -441,28 +441,31 @@ pub spec fn Board.is_winner(self, id: Id) -> Bool {
 }
 
 pub spec fn Board.could_rank(self, id: Id, rank: Int) -> Bool {
-  any places: List<Int> {
-    @knowledge.allows(places) and rank_in(places, @settled + @pending, id) == rank
+  any outcome: List<Int> {
+    @knowledge.allows(outcome) and rank_in(outcome, @settled + @pending, id) == rank
   }
 }
 
-pub spec fn rank_in(places: [Int], items: [Id], id: Id) -> Int {
-  1 + items.count(other => other < places.size and id < places.size and places[other] < places[id])
+pub spec fn rank_in(outcome: [Int], items: [Id], id: Id) -> Int {
+  1 + items.count(
+    other => other < outcome.size and id < outcome.size and outcome[other] < outcome[id]
+  )
 }
 
-proof fn rank_is_bounded(knowledge: Knowledge, places: [Int], items: [Id], id: Id) {
-  require id < places.size, every other in items { other < places.size }
+proof fn rank_is_bounded(knowledge: Knowledge, outcome: [Int], items: [Id], id: Id) {
+  require id < outcome.size, every other in items { other < outcome.size }
   require every other in items {
-    (knowledge.verdict(other, id) != :beats or places[other] < places[id])
-      and (not knowledge.is_at_least(id, other) or places[id] <= places[other])
+    (knowledge.verdict(other, id) != :beats or outcome[other] < outcome[id])
+      and (not knowledge.is_at_least(id, other) or outcome[id] <= outcome[other])
   }
 
   claim 1 + items.count(other => knowledge.verdict(other, id) == :beats)
-    <= rank_in(places, items, id)
-  claim rank_in(places, items, id) <= 1 + items.count(other => not knowledge.is_at_least(id, other))
+    <= rank_in(outcome, items, id)
+  claim rank_in(outcome, items, id)
+    <= 1 + items.count(other => not knowledge.is_at_least(id, other))
 
   if items.size > 0 {
-    rank_is_bounded(knowledge, places, items[..items.size - 1], id)
+    rank_is_bounded(knowledge, outcome, items[..items.size - 1], id)
   }
 }
 

@@ -50,9 +50,9 @@ pub type Knowledge {
   }
   // Every answer that was accepted is still known, just as it was given.
   claim every link in @links { knows(@rows, link) }
-  // Nothing is made up: what's known is true of every ranking that fits the answers.
-  claim every places: List<Int> {
-    if places.size >= @rows.size and fits_all(places, @links) { is_true_of(@rows, places) }
+  // Nothing is made up: what's known is true of every outcome that fits the answers.
+  claim every outcome: List<Int> {
+    if outcome.size >= @rows.size and fits_all(outcome, @links) { is_true_of(@rows, outcome) }
   }
 
 pub fn Knowledge.new() -> Knowledge { Knowledge { rows: [], links: [], successors: [] } }
@@ -195,8 +195,8 @@ pub fn Knowledge.without(self, a: Id, b: Id) -> Knowledge {
   for at, link in sorted {
     invariant rows.size == @size() and is_closed(rows) and is_part_of(rows, @rows)
     invariant every done in sorted[..at] { has(rows, done.upper, done.lower) }
-    invariant every places: List<Int> {
-      if places.size >= rows.size and fits_all(places, links) { is_true_of(rows, places) }
+    invariant every outcome: List<Int> {
+      if outcome.size >= rows.size and fits_all(outcome, links) { is_true_of(rows, outcome) }
     }
 
     prove links.has(link) and knows(@rows, link)
@@ -300,35 +300,36 @@ pub spec fn Knowledge.was_told(self, first: Id, verdict: Verdict, second: Id) ->
     or (verdict != :beats and @links.has(Link { upper: second, lower: first, is_tie }))
 }
 
-// A possible ranking is a place for each item. The lower place wins, and equal places tie.
-pub spec fn fits(places: [Int], link: Link) -> Bool {
-  link.upper < places.size
-    and link.lower < places.size
+// An *outcome* is one way that all the items could end up ranked. It gives each item a score. The
+// lower score wins, and equal scores tie.
+pub spec fn fits(outcome: [Int], link: Link) -> Bool {
+  link.upper < outcome.size
+    and link.lower < outcome.size
     and if link.is_tie {
-      places[link.upper] == places[link.lower]
+      outcome[link.upper] == outcome[link.lower]
     } else {
-      places[link.upper] < places[link.lower]
+      outcome[link.upper] < outcome[link.lower]
     }
 }
 
-pub spec fn fits_all(places: [Int], links: [Link]) -> Bool {
-  every link in links { fits(places, link) }
+pub spec fn fits_all(outcome: [Int], links: [Link]) -> Bool {
+  every link in links { fits(outcome, link) }
 }
 
-// Whether the items could still end up in these places.
-pub spec fn Knowledge.allows(self, places: [Int]) -> Bool {
-  places.size >= @size() and fits_all(places, @links)
+// Whether the items could still end up ranked this way.
+pub spec fn Knowledge.allows(self, outcome: [Int]) -> Bool {
+  outcome.size >= @size() and fits_all(outcome, @links)
 }
 
-pub spec fn verdict_in(places: [Int], first: Id, second: Id) -> Verdict? {
-  (a, b) = (try places.get(first), try places.get(second))
+pub spec fn verdict_in(outcome: [Int], first: Id, second: Id) -> Verdict? {
+  (a, b) = (try outcome.get(first), try outcome.get(second))
   if a < b { :beats } else if a == b { :ties } else { :loses_to }
 }
 
-spec fn is_true_of(rows: [BitSet], places: [Int]) -> Bool {
+spec fn is_true_of(rows: [BitSet], outcome: [Int]) -> Bool {
   every a: Id, b: Id {
-    if a < places.size and b < places.size and has(rows, a, b) {
-      places[a] <= places[b] and (has(rows, b, a) or places[a] < places[b])
+    if a < outcome.size and b < outcome.size and has(rows, a, b) {
+      outcome[a] <= outcome[b] and (has(rows, b, a) or outcome[a] < outcome[b])
     }
   }
 }

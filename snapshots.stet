@@ -68,16 +68,16 @@ fn Ranking.of_removed(keys: [K]) -> Ranking<K> fails Refusal<K> {
 fn Ranking.answer_all(edit self, answers: [Answer<K>]) fails Refusal<K> {
   claim @keys == old @keys and identical(@ids, old @ids) and @has_same_items(old self)
   claim if succeeds { @has_gained(answers, old self) }
-  claim every places: List<Int> {
-    if (old self).allows(places) and (old self).fits(places, answers) {
+  claim every outcome: List<Int> {
+    if (old self).allows(outcome) and (old self).fits(outcome, answers) {
       succeeds or any answer in answers { answer.first == answer.second }
     }
   }
 
   for at, answer in answers {
     invariant @has_gained(answers[..at], old self)
-    invariant every places: List<Int> {
-      if (old self).allows(places) and (old self).fits(places, answers) { @allows(places) }
+    invariant every outcome: List<Int> {
+      if (old self).allows(outcome) and (old self).fits(outcome, answers) { @allows(outcome) }
     }
 
     @answer(answer.first, answer.verdict, answer.second)
@@ -223,17 +223,17 @@ pub spec fn Snapshot.makes_sense<K: Key + Copy + Owned>(self) -> Bool {
         and @items.has(question.second)
         and question.first != question.second
     })
-    and any places: List<Int> { @allows(places) }
+    and any outcome: List<Int> { @allows(outcome) }
 }
 
-pub spec fn Snapshot.allows<K: Key + Copy + Owned>(self, places: [Int]) -> Bool {
-  places.size >= @items.size and every answer in @answers {
+pub spec fn Snapshot.allows<K: Key + Copy + Owned>(self, outcome: [Int]) -> Bool {
+  outcome.size >= @items.size and every answer in @answers {
     any a in 0..@items.size {
       any b in 0..@items.size {
         a != b
           and @items[a] == answer.first
           and @items[b] == answer.second
-          and knowledge.verdict_in(places, a, b) == answer.verdict
+          and knowledge.verdict_in(outcome, a, b) == answer.verdict
       }
     }
   }

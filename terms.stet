@@ -94,33 +94,33 @@ pub spec fn opposite(verdict: Verdict) -> Verdict {
   }
 }
 
-// A possible outcome is a place for each item, in the order that they were added. The lower place
-// wins, and equal places tie.
-pub spec fn Ranking.verdict_in(self, places: [Int], first: K, second: K) -> Verdict? {
-  knowledge.verdict_in(places, try @ids.get(first), try @ids.get(second))
+// An *outcome* is one way that all the items could end up ranked. It lists a score for each, in the
+// order that they were added. The lower score wins, and equal scores tie.
+pub spec fn Ranking.verdict_in(self, outcome: [Int], first: K, second: K) -> Verdict? {
+  knowledge.verdict_in(outcome, try @ids.get(first), try @ids.get(second))
 }
 
 // Whether an outcome fits every answer that was accepted.
-pub spec fn Ranking.allows(self, places: [Int]) -> Bool { @board.knowledge.allows(places) }
+pub spec fn Ranking.allows(self, outcome: [Int]) -> Bool { @board.knowledge.allows(outcome) }
 
 // The same, leaving out the answer about these two items.
-pub spec fn Ranking.others_allow(self, places: [Int], first: K, second: K) -> Bool {
-  places.size >= @keys.size and every a: K, said: Verdict, b: K {
+pub spec fn Ranking.others_allow(self, outcome: [Int], first: K, second: K) -> Bool {
+  outcome.size >= @keys.size and every a: K, said: Verdict, b: K {
     if @was_answered(a, said, b) and not is_same_pair(a, b, first, second) {
-      @verdict_in(places, a, b) == said
+      @verdict_in(outcome, a, b) == said
     }
   }
 }
 
 pub spec fn Ranking.could_be(self, first: K, verdict: Verdict, second: K) -> Bool {
-  any places: List<Int> {
-    @allows(places) and @verdict_in(places, first, second) == verdict
+  any outcome: List<Int> {
+    @allows(outcome) and @verdict_in(outcome, first, second) == verdict
   }
 }
 
-pub spec fn Ranking.fits(self, places: [Int], answers: [Answer<K>]) -> Bool {
+pub spec fn Ranking.fits(self, outcome: [Int], answers: [Answer<K>]) -> Bool {
   every answer in answers {
-    @verdict_in(places, answer.first, answer.second) == answer.verdict
+    @verdict_in(outcome, answer.first, answer.second) == answer.verdict
   }
 }
 
@@ -156,10 +156,10 @@ pub spec fn Ranking.is_shortest_detour(self, chain: [Answer<K>], upper: K, lower
 }
 
 // An item's rank in an outcome, among those that are now in the ranking.
-pub spec fn Ranking.rank_in(self, places: [Int], key: K) -> Int {
+pub spec fn Ranking.rank_in(self, outcome: [Int], key: K) -> Int {
   require @has(key)
 
-  board.rank_in(places, @board.settled + @board.pending, @ids[key])
+  board.rank_in(outcome, @board.settled + @board.pending, @ids[key])
 }
 
 // The claims of `ranks` say what this means.
@@ -175,7 +175,7 @@ pub spec fn Ranking.is_winner(self, key: K) -> Bool {
 }
 
 pub spec fn Ranking.could_rank(self, key: K, rank: Int) -> Bool {
-  @has(key) and any places: List<Int> { @allows(places) and @rank_in(places, key) == rank }
+  @has(key) and any outcome: List<Int> { @allows(outcome) and @rank_in(outcome, key) == rank }
 }
 
 // It falls with each answer that wasn't known, so there can only be so many of those.

@@ -2,10 +2,10 @@
 part of askrank
 
 // Only the caller's answers rule an outcome out.
-pub proof fn allows_what_fits<K: Key + Copy + Owned>(ranking: Ranking<K>, places: [Int]) {
-  require places.size >= ranking.keys.size
-  claim ranking.allows(places) == every a: K, said: Verdict, b: K {
-    if ranking.was_answered(a, said, b) { ranking.verdict_in(places, a, b) == said }
+pub proof fn allows_what_fits<K: Key + Copy + Owned>(ranking: Ranking<K>, outcome: [Int]) {
+  require outcome.size >= ranking.keys.size
+  claim ranking.allows(outcome) == every a: K, said: Verdict, b: K {
+    if ranking.was_answered(a, said, b) { ranking.verdict_in(outcome, a, b) == said }
   }
 
   prove every link in ranking.board.knowledge.links {
@@ -55,22 +55,22 @@ proof fn chain_is_detour<K: Key + Copy + Owned>(
 // Any outcome that fits a chain gives its two ends the verdict that's known of them.
 proof fn chain_forces_verdict<K: Key + Copy + Owned>(
   ranking: Ranking<K>,
-  places: [Int],
+  outcome: [Int],
   chain: [Answer<K>],
   upper: K,
   lower: K,
 ) {
-  require ranking.is_chain(chain, upper, lower), ranking.fits(places, chain)
+  require ranking.is_chain(chain, upper, lower), ranking.fits(outcome, chain)
   decreases chain.size
   claim ranking.verdict(upper, lower) is some(:beats | :ties)
-  claim ranking.verdict_in(places, upper, lower) == ranking.verdict(upper, lower)
+  claim ranking.verdict_in(outcome, upper, lower) == ranking.verdict(upper, lower)
 
   last = chain[chain.size - 1]
   prove ranking.verdict(last.first, lower) == last.verdict
-  prove ranking.verdict_in(places, last.first, lower) == last.verdict
+  prove ranking.verdict_in(outcome, last.first, lower) == last.verdict
   if chain.size > 1 {
     rest = chain[..chain.size - 1]
-    chain_forces_verdict(ranking, places, rest, upper, last.first)
+    chain_forces_verdict(ranking, outcome, rest, upper, last.first)
     knowledge.verdicts_join(
       ranking.board.knowledge,
       ranking.ids[upper],
@@ -85,11 +85,11 @@ pub proof fn answers_decide_verdicts<K: Key + Copy + Owned>(one: Ranking<K>, oth
   claim one.keeps_verdicts(other)
 
   prove every key: K { one.ids.get(key) == other.ids.get(key) }
-  prove every places: List<Int> {
-    if one.allows(places) { other.allows(places) }
+  prove every outcome: List<Int> {
+    if one.allows(outcome) { other.allows(outcome) }
   } by {
-    allows_what_fits(one, places)
-    allows_what_fits(other, places)
+    allows_what_fits(one, outcome)
+    allows_what_fits(other, outcome)
   }
 
   prove every a: K, b: K {

@@ -26,8 +26,8 @@ pub spec fn Knowledge.outcome_with(self, is_last: [Bool]) -> [Int] {
 
   require is_last.size == @size()
   claim result.size == @size()
-  claim every id, place in result {
-    place == depth(self, id, @size()) + if is_last[id] { @size() + 1 } else { 0 }
+  claim every id, score in result {
+    score == depth(self, id, @size()) + if is_last[id] { @size() + 1 } else { 0 }
   }
 
   range_list(0, @size())
@@ -40,15 +40,15 @@ pub proof fn outcome_fits(knowledge: Knowledge, is_last: [Bool]) {
     is_last[link.upper] == is_last[link.lower] or (is_last[link.lower] and not link.is_tie)
   }
 
-  places = knowledge.outcome_with(is_last)
-  claim is_outcome(knowledge, places)
-  claim every a, first in places {
-    every b, second in places {
+  outcome = knowledge.outcome_with(is_last)
+  claim is_outcome(knowledge, outcome)
+  claim every a, first in outcome {
+    every b, second in outcome {
       if is_last[b] and not is_last[a] { first < second }
     }
   }
 
-  prove every link in knowledge.links { fits(places, link) } by {
+  prove every link in knowledge.links { fits(outcome, link) } by {
     lower_is_deeper(knowledge, link.upper, link.lower, knowledge.size())
     if link.is_tie {
       lower_is_deeper(knowledge, link.lower, link.upper, knowledge.size())
@@ -62,7 +62,7 @@ pub spec fn Knowledge.best_outcome(self, id: Id) -> [Int] {
 
   require id < @size()
   claim is_outcome(self, result)
-    and every other, place in result { (place < result[id]) == (@verdict(other, id) == :beats) }
+    and every other, score in result { (score < result[id]) == (@verdict(other, id) == :beats) }
 
   is_last = range_list(0, @size()).map(other => not @is_at_least(other, id))
   proof outcome_fits(self, is_last)
@@ -75,7 +75,7 @@ pub spec fn Knowledge.worst_outcome(self, id: Id) -> [Int] {
 
   require id < @size()
   claim is_outcome(self, result)
-    and every other, place in result { (place < result[id]) == not @is_at_least(id, other) }
+    and every other, score in result { (score < result[id]) == not @is_at_least(id, other) }
 
   is_last = range_list(0, @size()).map(other => @is_at_least(id, other))
   proof outcome_fits(self, is_last)
@@ -83,8 +83,8 @@ pub spec fn Knowledge.worst_outcome(self, id: Id) -> [Int] {
 }
 
 // The bounds show that it's a list which code could hold, as `any places: List<Int>` needs.
-pub spec fn is_outcome(knowledge: Knowledge, places: [Int]) -> Bool {
-  places.size == knowledge.size()
-    and knowledge.allows(places)
-    and every place in places { 0 <= place <= 2 * knowledge.size() + 1 }
+pub spec fn is_outcome(knowledge: Knowledge, outcome: [Int]) -> Bool {
+  outcome.size == knowledge.size()
+    and knowledge.allows(outcome)
+    and every score in outcome { 0 <= score <= 2 * knowledge.size() + 1 }
 }

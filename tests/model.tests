@@ -1,31 +1,31 @@
 // Compares the package with a model that does no reasoning. The model lists every way in which five
-// items could be ranked, and strikes out those that an accepted answer rules out.
+// items could be ranked, and keeps those that fit the accepted answers.
 import askrank { Answer, Bounds, Question, Ranking, Ranks, Refusal, Snapshot, Verdict }
 import random
 
 const item_count = 5
 
-// A world gives each item a place. The lower place wins, and equal places tie.
-type World = [Int; item_count]
+// An outcome gives each item a score. The lower score wins, and equal scores tie.
+type Outcome = [Int; item_count]
 
-const all_worlds: List<World> = list_worlds()
+const all_outcomes: List<Outcome> = list_outcomes()
 
-// Keeps only the worlds that skip no place, since the others repeat them.
-fn list_worlds() -> List<World> {
+// Keeps only the outcomes that skip no score, since the others repeat them.
+fn list_outcomes() -> List<Outcome> {
   List
     .filled_by(3125, n => [n % 5, n / 5 % 5, n / 25 % 5, n / 125 % 5, n / 625])
-    .filter(world => world.all(place => place == 0 or world.has(place - 1)))
+    .filter(outcome => outcome.all(score => score == 0 or outcome.has(score - 1)))
 }
 
-expect all_worlds.size == 541
+expect all_outcomes.size == 541
 
-fn verdict_in(world: World, first: Int, second: Int) -> Verdict {
-  if world[first] < world[second] { return :beats }
-  if world[first] == world[second] { :ties } else { :loses_to }
+fn verdict_in(outcome: Outcome, first: Int, second: Int) -> Verdict {
+  if outcome[first] < outcome[second] { return :beats }
+  if outcome[first] == outcome[second] { :ties } else { :loses_to }
 }
 
 type Model {
-  worlds: List<World> = all_worlds,
+  outcomes: List<Outcome> = all_outcomes,
   added: List<Int> = [],
   present: List<Int> = [],
   accepted: List<Answer<Int>> = [],
@@ -33,15 +33,19 @@ type Model {
   places: Size? = none,
 }
 
-// The verdict that every world agrees on, if there is one.
+// The verdict that every outcome agrees on, if there is one.
 fn Model.follows(self, first: Int, second: Int) -> Verdict? {
-  verdict = verdict_in(@worlds[0], first, second)
-  if @worlds.all(world => verdict_in(world, first, second) == verdict) { verdict } else { none }
+  verdict = verdict_in(@outcomes[0], first, second)
+  if @outcomes.all(outcome => verdict_in(outcome, first, second) == verdict) {
+    verdict
+  } else {
+    none
+  }
 }
 
 fn Model.ranks(self, item: Int) -> Ranks? {
   if not @present.has(item) { return none }
-  ranks = @worlds.map(world => 1 + @present.count(other => world[other] < world[item]))
+  ranks = @outcomes.map(outcome => 1 + @present.count(other => outcome[other] < outcome[item]))
   Ranks { best: try ranks.min(), worst: try ranks.max() }
 }
 
@@ -63,12 +67,12 @@ fn Model.winners(self) -> List<List<Int>> {
   }
 }
 
-// The items that rank within the places in one world, grouped by their rank.
-fn Model.prizes_in(self, world: World) -> List<List<Int>> {
+// The items that rank within the places in one outcome, grouped by their rank.
+fn Model.prizes_in(self, outcome: Outcome) -> List<List<Int>> {
   items = @added.filter(item => @present.has(item))
   List
     .filled_by(@places else item_count, ahead => {
-      items.filter(item => items.count(other => world[other] < world[item]) == ahead)
+      items.filter(item => items.count(other => outcome[other] < outcome[item]) == ahead)
     })
     .filter(tier => not tier.is_empty())
 }
@@ -204,7 +208,7 @@ fn Trial.undo(edit self, pick: u8) {
   struck = snapshot.answers.remove(Int(pick) % snapshot.answers.size)
   @ranking = Ranking.restore(snapshot)
   @model.accepted.retain(answer => answer != struck and answer != turned(struck))
-  @model.worlds = worlds_that_fit(all_worlds, @model.accepted)
+  @model.outcomes = outcomes_that_fit(all_outcomes, @model.accepted)
 }
 
 // The call has to give just this refusal, and change nothing.
@@ -227,7 +231,7 @@ fn Trial.retract(edit self, first: Int, second: Int) {
   var struck = @ranking.snapshot()
   @ranking.retract(first, second)
   @model.accepted = @model.other_answers(first, second)
-  @model.worlds = worlds_that_fit(all_worlds, @model.accepted)
+  @model.outcomes = outcomes_that_fit(all_outcomes, @model.accepted)
 
   struck.answers.retain(answer => @model.was_accepted(answer))
   expect @ranking.snapshot() == Ranking.restore(struck).snapshot()
@@ -248,16 +252,16 @@ fn Trial.correct(edit self, first: Int, verdict: Verdict, second: Int) {
   }
 
   others = @model.other_answers(first, second)
-  worlds = worlds_that_fit(all_worlds, others + [answer])
+  outcomes = outcomes_that_fit(all_outcomes, others + [answer])
   @ranking.correct(first, verdict, second) catch :contradicts(chain) {
-    expect worlds.is_empty() and @ranking == before
+    expect outcomes.is_empty() and @ranking == before
     expect chain.all(link => others.has(link) or others.has(turned(link)))
-    expect worlds_that_fit(all_worlds, chain + [answer]).is_empty()
+    expect outcomes_that_fit(all_outcomes, chain + [answer]).is_empty()
     return
   }
 
-  expect not worlds.is_empty()
-  @model.worlds = worlds
+  expect not outcomes.is_empty()
+  @model.outcomes = outcomes
   @model.accepted = others + [answer]
 }
 
@@ -295,7 +299,7 @@ fn Trial.answer(edit self, first: Int, verdict: Verdict, second: Int) {
   }
 
   answer = Answer { first, verdict, second }
-  left = worlds_that_fit(@model.worlds, [answer])
+  left = outcomes_that_fit(@model.outcomes, [answer])
   @ranking.answer(first, verdict, second) catch :contradicts(chain) {
     expect left.is_empty()
     expect chain.all(link => @model.was_accepted(link))
@@ -303,18 +307,18 @@ fn Trial.answer(edit self, first: Int, verdict: Verdict, second: Int) {
     expect every at in 1..chain.size { chain[at - 1].second == chain[at].first }
 
     // The chain rules the answer out with no help from other answers.
-    expect worlds_that_fit(all_worlds, chain + [answer]).is_empty()
+    expect outcomes_that_fit(all_outcomes, chain + [answer]).is_empty()
     return
   }
 
   expect not left.is_empty()
-  @model.worlds = left
+  @model.outcomes = left
   @model.accepted.push(answer)
 }
 
-fn worlds_that_fit(worlds: [World], answers: [Answer<Int>]) -> List<World> {
-  worlds.filter(world => {
-    answers.all(answer => verdict_in(world, answer.first, answer.second) == answer.verdict)
+fn outcomes_that_fit(outcomes: [Outcome], answers: [Answer<Int>]) -> List<Outcome> {
+  outcomes.filter(outcome => {
+    answers.all(answer => verdict_in(outcome, answer.first, answer.second) == answer.verdict)
   })
 }
 
@@ -363,7 +367,7 @@ fn Trial.check_places(self) {
   winners = @ranking.winners()
   expect winners == @model.winners()
   if @ranking.is_complete() {
-    expect @model.worlds.all(world => @model.prizes_in(world) == winners)
+    expect @model.outcomes.all(outcome => @model.prizes_in(outcome) == winners)
   }
 }
 
@@ -386,8 +390,8 @@ fn Trial.finish(edit self) {
   for _ in 0..item_count * item_count {
     @run(:ask(1, 0))
     Question { first, second } = @ranking.open_questions().first() else break
-    world = @model.worlds[@model.worlds.size / 2]
-    @run(:volunteer(Item(first), verdict_in(world, first, second), Item(second)))
+    outcome = @model.outcomes[@model.outcomes.size / 2]
+    @run(:volunteer(Item(first), verdict_in(outcome, first, second), Item(second)))
   }
 
   expect @ranking.is_complete()
