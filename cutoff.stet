@@ -61,9 +61,9 @@ fn Cutoff.count_wins(edit self, knowledge: Knowledge, items: [Id], link: Link) {
     count == (old @ahead)[id] + new_wins(knowledge, items, link, id)
   }
 
-  // A new win is of an item that's only known to be above `upper`, over one that's only known to be
+  // A new win's top item is only known to be above `upper`, and its bottom one is only known to be
   // below `lower`. There are usually few of one kind or the other.
-  winners = items.filter(id => is_only_above(knowledge, link, id))
+  tops = items.filter(id => is_only_above(knowledge, link, id))
   for id in 0..@ahead.size {
     invariant every other, count in @ahead {
       count
@@ -71,9 +71,9 @@ fn Cutoff.count_wins(edit self, knowledge: Knowledge, items: [Id], link: Link) {
           + if other < id { new_wins(knowledge, items, link, other) } else { 0 }
     }
 
-    proof only_winners_count(knowledge, items, link, id)
+    proof only_tops_count(knowledge, items, link, id)
     if is_only_below(knowledge, link, id) {
-      @ahead[id] += winners.count(winner => is_new_win(knowledge, link, winner, id))
+      @ahead[id] += tops.count(top => is_new_win(knowledge, link, top, id))
     }
   }
 }
@@ -86,11 +86,11 @@ fn is_only_below(knowledge: Knowledge, link: Link, id: Id) -> Bool {
   knowledge.is_at_least(link.lower, id) and not knowledge.is_at_least(link.upper, id)
 }
 
-// Whether a chain that goes down a new link is the first to show that one item beats another.
-fn is_new_win(knowledge: Knowledge, link: Link, winner: Id, loser: Id) -> Bool {
-  knowledge.leads_through(winner, link, loser)
-    and not knowledge.is_at_least(winner, loser)
-    and not (link.is_tie and knowledge.leads_through(loser, link.reversed(), winner))
+// Whether a chain that goes down a new link is the first to show that `top` beats `bottom`.
+fn is_new_win(knowledge: Knowledge, link: Link, top: Id, bottom: Id) -> Bool {
+  knowledge.leads_through(top, link, bottom)
+    and not knowledge.is_at_least(top, bottom)
+    and not (link.is_tie and knowledge.leads_through(bottom, link.reversed(), top))
 }
 
 // Whether the counts are right for these present items.
@@ -110,24 +110,24 @@ pub spec fn gain(knowledge: Knowledge, items: [Id], link: Link, id: Id) -> Int {
 }
 
 spec fn new_wins(knowledge: Knowledge, items: [Id], link: Link, id: Id) -> Int {
-  items.count(winner => is_new_win(knowledge, link, winner, id))
+  items.count(top => is_new_win(knowledge, link, top, id))
 }
 
-proof fn only_winners_count(knowledge: Knowledge, items: [Id], link: Link, id: Id) {
+proof fn only_tops_count(knowledge: Knowledge, items: [Id], link: Link, id: Id) {
   claim new_wins(knowledge, items, link, id)
     == items
       .filter(other => is_only_above(knowledge, link, other))
-      .count(winner => is_new_win(knowledge, link, winner, id))
+      .count(top => is_new_win(knowledge, link, top, id))
   claim is_only_below(knowledge, link, id) or new_wins(knowledge, items, link, id) == 0
 
-  prove every winner in items {
-    if is_new_win(knowledge, link, winner, id) {
-      is_only_above(knowledge, link, winner) and is_only_below(knowledge, link, id)
+  prove every top in items {
+    if is_new_win(knowledge, link, top, id) {
+      is_only_above(knowledge, link, top) and is_only_below(knowledge, link, id)
     }
   }
 
   if items.size > 0 {
-    only_winners_count(knowledge, items[..items.size - 1], link, id)
+    only_tops_count(knowledge, items[..items.size - 1], link, id)
   }
 }
 

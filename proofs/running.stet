@@ -37,15 +37,15 @@ proof fn better_is_in_running(board: Board) {
   }
 }
 
-// If an item in the running is unknown against another, it's also unknown against one that's in the
-// running and no worse than that other.
-proof fn rival_is_in_running(board: Board, id: Id, other: Id) {
+// If an item in the running is unknown against another, it's also unknown against a *contender*,
+// which is one that's in the running and no worse than that other.
+proof fn contender_is_in_running(board: Board, id: Id, other: Id) {
   require board.is_in_running(id), board.has(other), not board.knowledge.is_known(id, other)
   decreases board.ahead_of(other)
-  claim any rival in board.settled + board.pending {
-    board.is_in_running(rival)
-      and board.knowledge.is_at_least(rival, other)
-      and not board.knowledge.is_known(id, rival)
+  claim any contender in board.settled + board.pending {
+    board.is_in_running(contender)
+      and board.knowledge.is_at_least(contender, other)
+      and not board.knowledge.is_known(id, contender)
   }
 
   items = board.settled + board.pending
@@ -57,18 +57,20 @@ proof fn rival_is_in_running(board: Board, id: Id, other: Id) {
         and board.knowledge.verdict(item, id) != :beats
     ) is some(better) {
       better_has_fewer_ahead(board.knowledge, items, better, other)
-      rival_is_in_running(board, id, better)
-      prove every rival in items {
-        if board.knowledge.is_at_least(rival, better) { board.knowledge.is_at_least(rival, other) }
+      contender_is_in_running(board, id, better)
+      prove every contender in items {
+        if board.knowledge.is_at_least(contender, better) {
+          board.knowledge.is_at_least(contender, other)
+        }
       } by {
-        knowledge.verdicts_join(board.knowledge, rival, better, other)
+        knowledge.verdicts_join(board.knowledge, contender, better, other)
       }
     }
   }
 }
 
-// If an item's pivot is out of the running, following its rivals up the order leads to a pending
-// item whose pivot isn't.
+// If an item's pivot is out of the running, following its contenders up the order leads to a
+// pending item whose pivot isn't.
 proof fn pivot_is_in_running(board: Board, id: Id, pivot: Id) {
   require board.is_in_running(id), board.settled.has(pivot), not board.knowledge.is_known(id, pivot)
   decreases board.ahead_of(pivot)
@@ -76,22 +78,22 @@ proof fn pivot_is_in_running(board: Board, id: Id, pivot: Id) {
 
   items = board.settled + board.pending
   prove board.pending.has(id)
-  rival_is_in_running(board, id, pivot)
+  contender_is_in_running(board, id, pivot)
   if items.first_where(
     item => board.is_in_running(item)
       and board.knowledge.is_at_least(item, pivot)
       and not board.knowledge.is_known(id, item)
-  ) is some(rival) {
-    // A rival that has settled will do as the pivot. One that's pending needs a better pivot.
-    if not board.settled.has(rival) {
-      if board.settled.first_where(item => not board.knowledge.is_known(rival, item))
+  ) is some(contender) {
+    // A contender that has settled will do as the pivot. One that's pending needs a better pivot.
+    if not board.settled.has(contender) {
+      if board.settled.first_where(item => not board.knowledge.is_known(contender, item))
           is some(better) {
         if board.knowledge.is_at_least(pivot, better) {
-          knowledge.verdicts_join(board.knowledge, rival, pivot, better)
+          knowledge.verdicts_join(board.knowledge, contender, pivot, better)
         }
 
         better_has_fewer_ahead(board.knowledge, items, better, pivot)
-        pivot_is_in_running(board, rival, better)
+        pivot_is_in_running(board, contender, better)
       }
     }
   }
@@ -142,7 +144,7 @@ pub proof fn complete_is_decided(board: Board, id: Id) {
 
   better_is_in_running(board)
   prove every other in board.pending { board.knowledge.is_known(id, other) } by {
-    if not board.knowledge.is_known(id, other) { rival_is_in_running(board, id, other) }
+    if not board.knowledge.is_known(id, other) { contender_is_in_running(board, id, other) }
   }
 
   prove board.settled.has(id) and board.has_won(id)
