@@ -2,7 +2,7 @@
 //
 // A pending item's bounds aren't stored. They're looked up in what's known, so they can't go stale
 // when other items settle or leave.
-part proofs/running
+part proofs/board, proofs/ranks, proofs/running, proofs/winners
 
 import bitset { BitSet }
 import splitmix
@@ -450,38 +450,4 @@ pub spec fn rank_in(outcome: [Int], items: [Id], id: Id) -> Int {
   1 + items.count(
     other => other < outcome.size and id < outcome.size and outcome[other] < outcome[id]
   )
-}
-
-proof fn rank_is_bounded(knowledge: Knowledge, outcome: [Int], items: [Id], id: Id) {
-  require id < outcome.size, every other in items { other < outcome.size }
-  require every other in items {
-    (knowledge.verdict(other, id) != :beats or outcome[other] < outcome[id])
-      and (not knowledge.is_at_least(id, other) or outcome[id] <= outcome[other])
-  }
-
-  claim 1 + items.count(other => knowledge.verdict(other, id) == :beats)
-    <= rank_in(outcome, items, id)
-  claim rank_in(outcome, items, id)
-    <= 1 + items.count(other => not knowledge.is_at_least(id, other))
-
-  if items.size > 0 {
-    rank_is_bounded(knowledge, outcome, items[..items.size - 1], id)
-  }
-}
-
-proof fn ends_are_reached(knowledge: Knowledge, items: [Id], id: Id) {
-  require id < knowledge.size(), every other in items { other < knowledge.size() }
-  claim rank_in(knowledge.best_outcome(id), items, id)
-    == 1 + items.count(other => knowledge.verdict(other, id) == :beats)
-  claim rank_in(knowledge.worst_outcome(id), items, id)
-    == 1 + items.count(other => not knowledge.is_at_least(id, other))
-
-  if items.size > 0 { ends_are_reached(knowledge, items[..items.size - 1], id) }
-}
-
-// What the board's claims about counts mean for its lists.
-pub proof fn lists_each_once(board: Board) {
-  claim board.settled.all_distinct(id => id) and board.pending.all_distinct(id => id)
-  claim every id in board.settled { board.has(id) and id < board.knowledge.size() }
-  claim every id in board.pending { board.has(id) and id < board.knowledge.size() }
 }

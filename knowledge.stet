@@ -3,7 +3,7 @@
 // It's worked out as each answer arrives, and kept as one bit for each pair of items. So a pair is
 // looked up in constant time, and what's known doesn't depend on which items are still being
 // ranked.
-part proofs/outcomes, proofs/progress
+part proofs/knowledge, proofs/outcomes, proofs/progress
 
 import bitset { BitSet }
 
@@ -354,10 +354,4 @@ pub spec fn Knowledge.is_after(self, earlier: Knowledge, link: Link) -> Bool {
           and (earlier.leads_through(a, link, b)
             or (link.is_tie and earlier.leads_through(a, link.reversed(), b)))))
   }
-}
-
-pub proof fn verdicts_join(knowledge: Knowledge, a: Id, b: Id, c: Id) {
-  require knowledge.is_at_least(a, b), knowledge.is_at_least(b, c)
-  claim knowledge.is_at_least(a, c)
-  claim knowledge.ties(a, c) == (knowledge.ties(a, b) and knowledge.ties(b, c))
 }

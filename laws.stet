@@ -1,6 +1,8 @@
 // Rules about several calls together. Nothing runs these functions: they're here for their claims.
 //
 // If this file were named proved.stet, `stet prove` would skip code that they don't call.
+part proofs/laws
+
 import ./askrank { Ranking, Verdict }
 
 // Which open question a judge picks up, and what they say.
@@ -68,15 +70,6 @@ spec fn is_placed(ranking: Ranking<Int>, outcome: [Int], key: Int) -> Bool {
     } else {
       true
     }
-}
-
-proof fn placed_when_in_running(ranking: Ranking<Int>, outcome: List<Int>, key: Int) {
-  require ranking.allows(outcome), not ranking.is_in_running(key) or ranking.is_decided(key)
-  claim is_placed(ranking, outcome, key) == ranking.is_in_running(key)
-
-  if ranking.ranks(key) is some(ranks) {
-    prove ranks.best <= ranking.rank_in(outcome, key) <= ranks.worst
-  }
 }
 
 // A ranking can always be restored from its snapshot, and nothing is lost or made up on the way.

@@ -2,6 +2,8 @@
 //
 // A pending item gets one question at a time. It meets a rival if there's a knockout and one is
 // free, and otherwise it searches the settled order.
+part proofs/questions
+
 import bitset { BitSet }
 import ./board { Board, someone_can_be_asked }
 import ./knockout { Knockout }
@@ -188,20 +190,4 @@ pub spec fn are_distinct(pairs: [Pair]) -> Bool {
   every j in 0..pairs.size {
     every i in 0..j { not is_same_pair(pairs[i], pairs[j]) }
   }
-}
-
-// What's known only grows, so it's enough to look again at the pairs that were unanswered.
-pub proof fn closed_stay_closed(pairs: [Pair], before: Knowledge, after: Knowledge) {
-  require after.extends(before)
-  claim pairs.filter(pair => not after.is_known(pair.item, pair.pivot))
-    == pairs
-      .filter(pair => not before.is_known(pair.item, pair.pivot))
-      .filter(pair => not after.is_known(pair.item, pair.pivot))
-
-  if pairs.size > 0 { closed_stay_closed(pairs[..pairs.size - 1], before, after) }
-}
-
-proof fn filter_keeps_distinct(pairs: [Pair], keeps: fn(Pair) -> Bool) {
-  require are_distinct(pairs)
-  claim are_distinct(pairs.filter(keeps))
 }
