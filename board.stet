@@ -1,7 +1,9 @@
-// Which items have settled into the order, which are still pending, and which are in the running.
+// Which items have settled into the order, and which are still pending. The parts in board/ work
+// out ranks, the running and the winners from that.
 //
 // A pending item's bounds aren't stored. They're looked up in what's known, so they can't go stale
 // when other items settle or leave.
+part board/ranks, board/running, board/winners
 part proofs/board, proofs/ranks, proofs/running, proofs/winners
 
 import bitset { BitSet }
@@ -38,55 +40,6 @@ pub fn Board.new(take knowledge: Knowledge) -> Board {
 }
 
 pub fn Board.has(self, id: Id) -> Bool { @present.has(id) }
-
-pub fn Board.places(self) -> Size? { @cutoff?.places }
-
-pub fn Board.set_places(edit self, places: Size?) {
-  claim @places() == places and identical(self, Board { ..old self, cutoff: @cutoff })
-
-  if edit @cutoff is some(counts) and places is some(count) {
-    counts.set_places(count)
-    return
-  }
-
-  items = @settled + @pending
-  @cutoff = places.map(count => Cutoff.of(count, @knowledge, items))
-}
-
-pub fn Board.is_in_running(self, id: Id) -> Bool {
-  claim result
-    == (@has(id) and if @places() is some(places) { @ahead_of(id) < places } else { true })
-
-  @present.has(id) and if @cutoff is some(counts) { counts.admits(id) } else { true }
-}
-
-// How many more items have to beat this one to put it out of the running.
-pub fn Board.lives(self, id: Id) -> Size {
-  require @has(id)
-  claim (result > 0) == @is_in_running(id)
-
-  if @cutoff is some(counts) { counts.lives(id) } else { Size.largest() }
-}
-
-pub fn Board.in_running(self) -> List<Id> {
-  claim every id: Id { result.has(id) == @is_in_running(id) }
-
-  @present.list().filter(id => @is_in_running(id))
-}
-
-pub fn Board.is_complete(self) -> Bool { not @pending.any(id => @is_in_running(id)) }
-
-// How many settled items are in the running. They come before all those that aren't.
-pub fn Board.settled_in_running(self) -> Size {
-  claim result <= @settled.size and every at, id in @settled { (at < result) == @is_in_running(id) }
-
-  proof better_is_in_running(self)
-  if @cutoff is none { @settled.size } else { @settled.partition_point(id => @is_in_running(id)) }
-}
-
-pub fn Board.pending_out_of_running(self) -> Size {
-  if @cutoff is none { 0 } else { @pending.count(id => not @is_in_running(id)) }
-}
 
 // Numbers a new item, which isn't on the board until it enters.
 pub fn Board.register(edit self) -> Id {
@@ -272,125 +225,7 @@ pub fn Board.window(self, id: Id) -> Window {
   }
 }
 
-// A rank is 1 more than the number of items that come before, so items that tie share one.
-pub data Ranks { best: Int, worst: Int }
-
-// At best an item is behind only those that are known to beat it, and at worst it's behind all that
-// it isn't known to beat or tie.
-pub fn Board.ranks(self, id: Id) -> Ranks {
-  claim result.best == 1 + @ahead_of(id)
-  claim result.worst == 1 + count_unbeaten(@knowledge, @settled + @pending, id)
-
-  // However the open questions are answered, the item's rank will be in this range.
-  claim every outcome: List<Int> {
-    if @has(id) and @knowledge.allows(outcome) {
-      result.best <= rank_in(outcome, @settled + @pending, id) <= result.worst
-    }
-  } by {
-    prove every other in @settled + @pending { other < @knowledge.size() }
-    rank_is_bounded(@knowledge, outcome, @settled + @pending, id)
-  }
-
-  // It could take the rank at either end.
-  claim if @has(id) {
-    @could_rank(id, result.best) and @could_rank(id, result.worst)
-  } by {
-    prove every other in @settled + @pending { other < @knowledge.size() }
-    ends_are_reached(@knowledge, @settled + @pending, id)
-  }
-
-  items = @settled + @pending
-  Ranks {
-    best: 1 + items.count(other => @knowledge.verdict(other, id) == :beats),
-    worst: 1 + items.count(other => not @knowledge.is_at_least(id, other)),
-  }
-}
-
-// The settled order, with the items that tie grouped together.
-pub fn Board.tiers(self) -> List<List<Id>> {
-  claim is_tiered(@knowledge, result) and every tier in result { tier.size > 0 }
-  claim every id: Id {
-    @settled.has(id) == any tier in result { tier.has(id) }
-  }
-
-  var tiers = List<List<Id>>()
-  for at, id in @settled {
-    invariant is_tiered(@knowledge, tiers) and every tier in tiers { tier.size > 0 }
-    invariant every tier in tiers {
-      every other in tier { @settled[..at].has(other) }
-    }
-
-    invariant every other in @settled[..at] {
-      any tier in tiers { tier.has(other) }
-    }
-
-    prove every tier in tiers {
-      every other in tier { @knowledge.is_at_least(other, id) }
-    }
-
-    // The last tier's first item stands for all of it, and comes between this one and earlier
-    // tiers.
-    prove if tiers.last() is some(last) {
-      @knowledge.is_at_least(last[0], id) and every i, tier in tiers {
-        every other in tier {
-          @knowledge.is_at_least(other, last[0])
-            and @knowledge.is_at_least(last[0], other) == (i == tiers.size - 1)
-        }
-      }
-    }
-
-    prove if tiers.last() is some(last) {
-      every i, tier in tiers {
-        every other in tier {
-          @knowledge.is_at_least(id, other)
-            == (i == tiers.size - 1 and @knowledge.is_at_least(id, last[0]))
-        }
-      }
-    }
-
-    if edit tiers.last() is some(tier) and @knowledge.is_at_least(id, tier[0]) {
-      tier.push(id)
-    } else {
-      tiers.push([id])
-    }
-  }
-
-  tiers
-}
-
-// The first tiers, for as long as they're in the running and no pending item could join or pass
-// them.
-pub fn Board.winners(self) -> List<List<Id>> {
-  claim is_tiered(@knowledge, result)
-  claim every id: Id {
-    @is_winner(id) == any tier in result { tier.has(id) }
-  } by {
-    won_when_decided(self, id)
-  }
-
-  var tiers = @tiers()
-  prove every tier in tiers {
-    every id in tier { @settled.has(id) and @has(id) }
-  }
-
-  prove every upper: Id, lower: Id {
-    if @has(upper) and @knowledge.is_at_least(upper, lower) and @has_won(lower) { @has_won(upper) }
-  } by {
-    better_has_won(self, upper, lower)
-  }
-
-  count = tiers.partition_point(tier => @has_won(tier[0]))
-  prove every at, tier in tiers {
-    every id in tier { @has_won(id) == (at < count) }
-  }
-
-  tiers.truncate(count)
-  tiers
-}
-
-fn Board.has_won(self, id: Id) -> Bool {
-  @is_in_running(id) and @pending.all(other => @knowledge.verdict(id, other) == :beats)
-}
+// The claims above are written in terms of these definitions.
 
 // Each item is known to beat or tie all that come after it.
 spec fn is_in_order(knowledge: Knowledge, ids: [Id]) -> Bool {
@@ -401,53 +236,4 @@ spec fn is_in_order(knowledge: Knowledge, ids: [Id]) -> Bool {
 
 spec fn can_settle(knowledge: Knowledge, settled: [Id], id: Id) -> Bool {
   every other in settled { knowledge.is_known(id, other) }
-}
-
-// Items in one tier are known to tie, and each is known to beat all those in later tiers.
-pub spec fn is_tiered(knowledge: Knowledge, tiers: [List<Id>]) -> Bool {
-  every i, tier in tiers {
-    every j, other_tier in tiers {
-      every a in tier {
-        every b in other_tier { knowledge.is_at_least(a, b) == (i <= j) }
-      }
-    }
-  }
-}
-
-// How many of the items on the board are known to beat this one.
-pub spec fn Board.ahead_of(self, id: Id) -> Int { count_ahead(@knowledge, @settled + @pending, id) }
-
-// Whether an item in the running is unknown against a settled one that's in the running too.
-pub spec fn Board.can_be_asked(self, id: Id) -> Bool {
-  @is_in_running(id)
-    and any other in @settled { @is_in_running(other) and not @knowledge.is_known(id, other) }
-}
-
-// How many of these items one isn't known to beat or tie.
-pub spec fn count_unbeaten(knowledge: Knowledge, items: [Id], id: Id) -> Int {
-  items.count(other => not knowledge.is_at_least(id, other))
-}
-
-pub spec fn Board.is_decided(self, id: Id) -> Bool {
-  @ahead_of(id) == count_unbeaten(@knowledge, @settled + @pending, id)
-}
-
-// Whether an item is in the running, and it and all that could come before it have their ranks
-// decided.
-pub spec fn Board.is_winner(self, id: Id) -> Bool {
-  @is_in_running(id) and every other: Id {
-    if @has(other) and @knowledge.verdict(id, other) != :beats { @is_decided(other) }
-  }
-}
-
-pub spec fn Board.could_rank(self, id: Id, rank: Int) -> Bool {
-  any outcome: List<Int> {
-    @knowledge.allows(outcome) and rank_in(outcome, @settled + @pending, id) == rank
-  }
-}
-
-pub spec fn rank_in(outcome: [Int], items: [Id], id: Id) -> Int {
-  1 + items.count(
-    other => other < outcome.size and id < outcome.size and outcome[other] < outcome[id]
-  )
 }
