@@ -58,7 +58,7 @@ pub type Refusal<K: Owned> =
   // The fewest accepted answers that rule the new one out. They lead from the better of its two
   // items down to the other, so each verdict is `:beats` or `:ties`.
   | contradicts(List<Answer<K>>)
-  // No answer about these two items is on record, so there's none to correct or take back.
+  // No answer about these two items is on record, so there's none to correct or retract.
   | never_answered(K, K)
 
 Answer<K: Owned + Shown> is Shown {
@@ -94,13 +94,13 @@ pub type Ranking<K: Key + Copy + Owned> {
   claim every pair in @questions.asked { pair.item != pair.pivot }
   claim every link in @board.knowledge.links { link.upper != link.lower }
   claim @questions.is_valid(@board.knowledge)
-  // An answer that's accepted holds until an answer is corrected or taken back.
+  // An answer that's accepted holds until an answer is corrected or retracted.
   claim every pub method except [correct, retract] { @keeps_verdicts(old self) }
-  // Items only come and go when the caller says so, and only replacing or dropping an answer
+  // Items only come and go when the caller says so, and only correcting or retracting an answer
   // unsettles one.
   claim every pub method except [add, remove, put_back] { @has_same_items(old self) }
   claim every pub method except [correct, retract] { @keeps_settled(old self) }
-  // Only `answer` records an answer, only `correct` replaces one, and only `retract` drops one.
+  // Only `answer`, `correct` and `retract` change the answers on record.
   claim every pub method except [answer, correct, retract] { @has_same_answers(old self) }
   // Only `ask` asks a question, and none is forgotten.
   claim every pub method except [ask] { @has_same_questions(old self) }
@@ -381,8 +381,9 @@ pub fn Ranking.correct(edit self, first: K, verdict: Verdict, second: K) fails R
   @questions.reopen(@board.knowledge)
 }
 
-// Takes back the answer about two items, whichever way round it was given. Other answers never
-// block that. It leaves just what striking the answer from a snapshot and restoring it would.
+// Retracts the answer about two items, whichever way round it was given, so that it's no longer on
+// record. Other answers never block that. It's the same as restoring a snapshot that leaves the
+// answer out.
 pub fn Ranking.retract(edit self, first: K, second: K) fails Refusal<K> {
   spec are_added = old @ids.has(first) and old @ids.has(second)
   spec has_answer = (old self).has_answer(first, second)

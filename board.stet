@@ -78,8 +78,9 @@ pub fn Board.enter_at(edit self, id: Id, turn: Size) {
 }
 
 // The order in which to enter items that had settled, if some of their answers may have been
-// struck. One that has lost its place would keep out all that it's no longer known against, so the
-// most that can settle together go first. The rest are shuffled, for the same reason as in `enter`.
+// retracted. One that's no longer in order would keep out all that it's no longer known against, so
+// the most that can settle together go first. The rest are shuffled, for the same reason as in
+// `enter`.
 pub fn Board.entry_order(self, ids: [Id]) -> List<Id> {
   claim is_permutation(result, ids)
 
@@ -98,7 +99,7 @@ pub fn Board.revised(self, take knowledge: Knowledge) -> Board {
   @rebuilt(knowledge, settled)
 }
 
-// The same items and places, once the answer about two of them has been taken back.
+// The same items and places, once the answer about two of them has been retracted.
 pub fn Board.without(self, a: Id, b: Id) -> Board {
   require a < @knowledge.size(), b < @knowledge.size()
 

@@ -55,7 +55,7 @@ test "leaving an answer out is the same as never learning it" (
 
   var links = copy knowledge.links
   if links.is_empty() { return }
-  struck = links.remove(pick % links.size)
-  expect knowledge.without(struck.upper, struck.lower)
+  left_out = links.remove(pick % links.size)
+  expect knowledge.without(left_out.upper, left_out.lower)
     == knowing(6, links.map(link => (link.upper, link.verdict(), link.lower)))
 }

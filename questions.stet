@@ -21,7 +21,7 @@ fn Pair.is_in_running(self, board: Board) -> Bool {
 
 pub type Questions {
   // Every pair that's been asked, oldest first. None is forgotten, since its answer may be needed
-  // again when an item is put back or another answer is undone.
+  // again when an item is put back or another answer is corrected or retracted.
   pub readonly asked: List<Pair>,
   // Those whose answers aren't known, kept apart so that no call has to search them all.
   pub readonly unanswered: List<Pair>,

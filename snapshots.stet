@@ -28,8 +28,8 @@ pub fn Ranking.snapshot(self) -> Snapshot<K> {
 }
 
 // Carries on from a snapshot. Its answers are checked again, and an item only settles if they bear
-// that out, so a snapshot that has been edited can't give a wrong order. If an answer has been
-// struck from it, the questions which that answer had closed are open again, and as many of the
+// that out, so a snapshot that has been edited can't give a wrong order. Leaving an answer out
+// retracts it, so the questions which that answer had closed are open again, and as many of the
 // settled items as can stay settled do.
 pub fn Ranking.restore(snapshot: Snapshot<K>) -> Ranking<K> fails Refusal<K> {
   claim never panics

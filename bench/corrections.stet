@@ -1,4 +1,4 @@
-// Times correcting answers, and taking them back, in a full ranking of as many items as its
+// Times correcting and retracting answers in a full ranking of as many items as its
 // argument says. The smaller number is the better item.
 import askrank { Ranking }
 import ../support/numbers { complete, entries, ranking_of }
@@ -24,14 +24,14 @@ fn measure(name: Str, take ranking: Ranking<Int>, item_count: Size) {
   ranking.set_places(item_count)
   var to_retract = 0s, to_correct = 0s
   for item in [1, item_count / 2 + 1, item_count - 1] {
-    var undone = copy ranking
+    var spare = copy ranking
     start = Clock.monotonic()
-    undone.retract(item, item + 1)
+    spare.retract(item, item + 1)
     retracted = Clock.monotonic()
     ranking.correct(item + 1, :beats, item)
     to_retract = max(to_retract, retracted - start)
     to_correct = max(to_correct, Clock.monotonic() - retracted)
-    if undone.verdict(item, item + 1) is not none { panic("it wasn't taken back") }
+    if spare.verdict(item, item + 1) is not none { panic("it wasn't retracted") }
     if ranking.verdict(item + 1, item) != :beats { panic("it wasn't corrected") }
   }
 

@@ -1,4 +1,4 @@
-// A judge presses the wrong button, and the organizer corrects the answer or takes it back.
+// A judge presses the wrong button, and the organizer corrects the answer or retracts it.
 import askrank { Answer, Question, Ranking, Ranks, Snapshot, Verdict }
 import json
 import ./letters { judged, question, spelled, tie, win }
@@ -110,7 +110,7 @@ test "two settled items that change places both stay settled, ahead of a pending
   expect spelled(ranking.order()) == "B A C" and ranking.pending() == ["X"]
 }
 
-test "answers that hold each other in place are freed by taking one back" {
+test "answers that hold each other in place are freed by retracting one" {
   var ranking = judged("ABC", "AB AC BC")
   ranking.correct("A", :ties, "B")
   expect ranking.correct("B", :ties, "C") fails :contradicts(_)
@@ -129,7 +129,7 @@ test "answers that hold each other in place are freed by taking one back" {
   expect ranking.snapshot() == before and ranking.verdict("A", "C") == :ties
 }
 
-test "a question whose answer is taken back is open again, and isn't asked again" {
+test "a question whose answer is retracted is open again, and isn't asked again" {
   var ranking = judged("AB", "")
   asked = ranking.ask()
   ranking.answer("A", :beats, "B")
@@ -140,7 +140,7 @@ test "a question whose answer is taken back is open again, and isn't asked again
   expect spelled(ranking.order()) == "B A"
 }
 
-test "an answer about a removed item is taken back, and the item stays out" {
+test "an answer about a removed item is retracted, and the item stays out" {
   var ranking = judged("ABC", "AB BC")
   ranking.remove("B")
   expect ranking.answer("C", :beats, "A") fails :contradicts(_)
@@ -150,7 +150,7 @@ test "an answer about a removed item is taken back, and the item stays out" {
   expect spelled(ranking.order()) == "C A"
 }
 
-test "an item is back in the running once the answer that put it out is taken back" {
+test "an item is back in the running once the answer that put it out is retracted" {
   var ranking = judged("ABC", "AB AC")
   ranking.set_places(1)
   ranking.retract("C", "A")

@@ -39,13 +39,13 @@ test "a batch that all lands in one gap doesn't take a question for each pair" {
   expect complete_in_worst_order(edit ranking, 100).questions <= 700 + 650
 }
 
-fn undone(ranking: Ranking<Int>, winner: Int, loser: Int) -> Ranking<Int> {
+fn retracted_in_snapshot(ranking: Ranking<Int>, winner: Int, loser: Int) -> Ranking<Int> {
   var snapshot = ranking.snapshot()
   snapshot.answers.retain(answer => (answer.first, answer.second) != (winner, loser))
   Ranking.restore(snapshot)
 }
 
-test "undoing a slip about the worst item leaves the other hundred in order" {
+test "retracting a slip about the worst item leaves the other hundred in order" {
   var ranking = ranking_of(entries(100, :shuffled))
   complete_in_worst_order(edit ranking, 100)
   ranking.add(101)
@@ -53,7 +53,7 @@ test "undoing a slip about the worst item leaves the other hundred in order" {
   ranking.answer(101, :beats, 51)
   complete_in_worst_order(edit ranking, 100)
 
-  ranking = undone(ranking, 101, 51)
+  ranking = retracted_in_snapshot(ranking, 101, 51)
   pending = ranking.pending()
   expect complete_in_worst_order(edit ranking, 100).questions <= 7
   expect pending == [101]
@@ -62,14 +62,14 @@ test "undoing a slip about the worst item leaves the other hundred in order" {
 type Cut = Int where 1 <= it <= 99
 
 // Two lists are each in order, and a slip puts the whole of one on the wrong side of the other.
-test "undoing a slip between two lists unsettles the shorter, and is cheap to mend" (cut: Cut) {
+test "retracting a slip between two lists unsettles the shorter, and is cheap to mend" (cut: Cut) {
   var ranking = ranking_of(entries(100, each(Arrival.all)))
   for item in 1..100 {
     if item != cut { ranking.answer(item, :beats, item + 1) }
   }
 
   ranking.answer(100, :beats, 1)
-  ranking = undone(ranking, 100, 1)
+  ranking = retracted_in_snapshot(ranking, 100, 1)
   expect ranking.pending().size == min(cut, 100 - cut)
 
   // If they took their turns in order, each could need a whole search of its own.

@@ -134,11 +134,11 @@ type Step =
   | ask(Item, Item)  // Its limit and its crowding.
   | set_places(Places?)
   | restart
-  | undo(u8)  // Strikes an answer from a snapshot, and restores that.
+  | retract_in_snapshot(u8)  // Restores a snapshot that leaves one answer out.
   | volunteer(Item, Verdict, Item)
   | reply(u8, Verdict)  // To any question that was ever asked, so it may be late or a repeat.
   | correct(Item, Verdict, Item)
-  | recant(u8, Verdict)  // Corrects one of the accepted answers.
+  | correct_accepted(u8, Verdict)  // Corrects one of the accepted answers.
   | retract(Item, Item)
 
 type Trial { ranking: Ranking<Int> = Ranking<Int>.new(), model: Model = Model {} }
@@ -172,7 +172,7 @@ fn Trial.run(edit self, step: Step) {
       @ranking = Ranking.restore(snapshot)
       expect @ranking.snapshot() == snapshot
     }
-    :undo(pick) => @undo(pick)
+    :retract_in_snapshot(pick) => @retract_in_snapshot(pick)
     :volunteer(first, verdict, second) => @answer(first, verdict, second)
     :reply(pick, verdict) => if not @model.asked.is_empty() {
       Question { first, second } =
@@ -180,7 +180,7 @@ fn Trial.run(edit self, step: Step) {
       @answer(first, verdict, second)
     }
     :correct(first, verdict, second) => @correct(first, verdict, second)
-    :recant(pick, verdict) => if not @model.accepted.is_empty() {
+    :correct_accepted(pick, verdict) => if not @model.accepted.is_empty() {
       Answer { first, second, .. } = @model.accepted[Int(pick) % @model.accepted.size]
       @correct(first, verdict, second)
     }
@@ -189,7 +189,10 @@ fn Trial.run(edit self, step: Step) {
 
   // No step unsettles more items than it has to.
   unsettled = settled_before.count(item => @ranking.pending().has(item))
-  if step is :undo(_) | :correct(_, _, _) | :recant(_, _) | :retract(_, _) {
+  if step is :retract_in_snapshot(_)
+      | :correct(_, _, _)
+      | :correct_accepted(_, _)
+      | :retract(_, _) {
     expect settled_before.size - unsettled == @model.most_in_order(settled_before)
   } else {
     expect unsettled == 0
@@ -202,12 +205,12 @@ fn Trial.run(edit self, step: Step) {
   expect @ranking.open_questions() == @model.open_questions()
 }
 
-fn Trial.undo(edit self, pick: u8) {
+fn Trial.retract_in_snapshot(edit self, pick: u8) {
   var snapshot = @ranking.snapshot()
   if snapshot.answers.is_empty() { return }
-  struck = snapshot.answers.remove(Int(pick) % snapshot.answers.size)
+  retracted = snapshot.answers.remove(Int(pick) % snapshot.answers.size)
   @ranking = Ranking.restore(snapshot)
-  @model.accepted.retain(answer => answer != struck and answer != turned(struck))
+  @model.accepted.retain(answer => answer != retracted and answer != turned(retracted))
   @model.outcomes = outcomes_that_fit(all_outcomes, @model.accepted)
 }
 
@@ -228,13 +231,13 @@ fn Trial.retract(edit self, first: Int, second: Int) {
     return
   }
 
-  var struck = @ranking.snapshot()
+  var edited = @ranking.snapshot()
   @ranking.retract(first, second)
   @model.accepted = @model.other_answers(first, second)
   @model.outcomes = outcomes_that_fit(all_outcomes, @model.accepted)
 
-  struck.answers.retain(answer => @model.was_accepted(answer))
-  expect @ranking.snapshot() == Ranking.restore(struck).snapshot()
+  edited.answers.retain(answer => @model.was_accepted(answer))
+  expect @ranking.snapshot() == Ranking.restore(edited).snapshot()
 }
 
 fn Trial.correct(edit self, first: Int, verdict: Verdict, second: Int) {
@@ -410,11 +413,11 @@ type Kind =
   | ask
   | set_places
   | restart
-  | undo
+  | retract_in_snapshot
   | volunteer
   | reply
   | correct
-  | recant
+  | correct_accepted
   | retract
 
 // Kinds of step, each with how many chances it has of being drawn.
@@ -431,11 +434,11 @@ fn draw_step(edit rng: random.Rng, mix: Mix) -> Step {
     :ask => :ask(item, other)
     :set_places => :set_places(Places.of(rng.below(6) - 1))
     :restart => :restart
-    :undo => :undo(u8(item))
+    :retract_in_snapshot => :retract_in_snapshot(u8(item))
     :volunteer => :volunteer(item, verdict, other)
     :reply => :reply(u8(item), verdict)
     :correct => :correct(item, verdict, other)
-    :recant => :recant(u8(rng.below(256)), verdict)
+    :correct_accepted => :correct_accepted(u8(rng.below(256)), verdict)
     :retract => :retract(item, other)
   }
 }
@@ -460,7 +463,7 @@ test "long sessions give the model's results" {
     (:ask, 3),
     (:volunteer, 1),
     (:restart, 1),
-    (:undo, 1),
+    (:retract_in_snapshot, 1),
     (:reply, 2),
     (:set_places, each(0, 2)),
   ]
@@ -479,7 +482,7 @@ test "sessions with many corrections give the model's results" {
     (:restart, 1),
     (:set_places, 1),
     (:correct, 2),
-    (:recant, 4),
+    (:correct_accepted, 4),
     (:retract, each(0, 3)),
   ]
   run_sessions(List.filled_by(item_count, item => Step.add(item)), mix)

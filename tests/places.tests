@@ -88,7 +88,7 @@ test "a place isn't given until those above it are" {
   expect spelled(ranking.winners()) == "AB C"
 }
 
-test "a restart keeps the winners, and an undo brings an item back into the running" {
+test "a restart keeps the winners, and a retraction brings an item back into the running" {
   saved = decided().snapshot()
   from_bytes = bytes.try_decode<Snapshot<Text>>(bytes.encode(saved)) else panic("it wasn't read")
   var snapshot = each(json.decode<Snapshot<Text>>(json.encode(saved)), from_bytes)

@@ -71,13 +71,13 @@ test "a question is written and read by itself" (question: Question<Text>) {
 
 expect json.encode(Question<Int> { first: 1, second: 2 }) == `{"first":1,"second":2}`
 
-test "if a mistaken answer is struck from a snapshot, what rested on it is pending again" {
+test "if a mistaken answer is left out of a snapshot, what rested on it is pending again" {
   var snapshot = under_way().snapshot()
   snapshot.answers.retain(answer => answer.second != "cove")
   expect Ranking.restore(snapshot).pending() == ["cove", "dune"]
 }
 
-test "an answer is undone by its two items, whichever way round it was given" {
+test "an answer is retracted by its two items, whichever way round it was given" {
   var ranking = under_way()
   (first, second) = each(("dune", "ash"), ("ash", "dune"))
   ranking.answer(first, each(askrank.Verdict.all), second)
@@ -91,7 +91,7 @@ test "an answer is undone by its two items, whichever way round it was given" {
   expect Ranking.restore(snapshot).snapshot() == under_way().snapshot()
 }
 
-test "undoing an answer reopens the questions that it closed, and none is asked again" {
+test "retracting an answer reopens the questions that it closed, and none is asked again" {
   var ranking = Ranking<Text>.new()
   for key in ["a", "b", "c"] { ranking.add(key) }
   c_or_a = Question<Text> { first: "c", second: "a" }
