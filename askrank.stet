@@ -4,6 +4,7 @@ pub module
 
 part snapshots, terms, proofs/keys
 
+import bitset { BitSet }
 import bytes { Bytes }
 import json { Json }
 import ./board { Board }
@@ -377,7 +378,11 @@ pub fn Ranking.correct(edit self, first: K, verdict: Verdict, second: K) fails R
   // It's tried on a copy of the other answers, so that a refusal changes nothing.
   var others = @other_answers(one, other)
   others.answer(first, verdict, second)
-  @board = @board.revised(others.board.knowledge)
+
+  // The new verdict may have turned settled items around, and they only stay settled if they're
+  // listed in their new order.
+  settled = others.board.knowledge.best_first(@board.settled)
+  @board = @board.rebuilt(others.board.knowledge, settled)
   @questions.reopen(@board.knowledge)
 }
 
@@ -404,7 +409,10 @@ pub fn Ranking.retract(edit self, first: K, second: K) fails Refusal<K> {
   }
 
   (one, other) = @answered_ids(first, second)
-  @board = @board.without(one, other)
+
+  // Unlike a correction, this can't turn any two items around, so the settled ones aren't sorted.
+  // Nor are they in `restore`, and sorting could make a different group stay settled.
+  @board = @board.rebuilt(@board.knowledge.without(one, other), @board.settled)
   @questions.reopen(@board.knowledge)
 }
 

@@ -3,7 +3,7 @@
 //
 // A pending item's bounds aren't stored. They're looked up in what's known, so they can't go stale
 // when other items settle or leave.
-part board/ranks, board/running, board/winners
+part board/ranks, board/rebuilding, board/running, board/winners
 part proofs/board, proofs/ranks, proofs/running, proofs/winners
 
 import bitset { BitSet }
@@ -65,7 +65,7 @@ pub fn Board.enter(edit self, id: Id) {
   @enter_at(id, Size(splitmix.mix(u64(id)) % u64(@pending.size + 1)))
 }
 
-pub fn Board.enter_at(edit self, id: Id, turn: Size) {
+fn Board.enter_at(edit self, id: Id, turn: Size) {
   require id < @knowledge.size(), not @has(id), turn <= @pending.size
   claim every other: Id { @has(other) == (other == id or (old self).has(other)) }
   claim if can_settle(@knowledge, old @settled, id) { @pending == old @pending }
@@ -75,56 +75,6 @@ pub fn Board.enter_at(edit self, id: Id, turn: Size) {
   @present.add(id)
   if not settle(@knowledge, edit @settled, id) { @pending.insert(turn, id) }
   proof cutoff.order_is_ignored(@knowledge, @settled + @pending, old @settled + old @pending + [id])
-}
-
-// The order in which to enter items that had settled, if some of their answers may have been
-// retracted. One that's no longer in order would keep out all that it's no longer known against, so
-// the most that can settle together go first. The rest are shuffled, for the same reason as in
-// `enter`.
-pub fn Board.entry_order(self, ids: [Id]) -> List<Id> {
-  claim is_permutation(result, ids)
-
-  kept = BitSet.of(@knowledge.longest_run(ids))
-  ids.sorted_by(id => if kept.has(id) { (false, u64(0)) } else { (true, splitmix.mix(u64(id))) })
-}
-
-// The same items and places, once an answer has been corrected. The settled items may be in another
-// order now, so they're sorted again to find the most that can stay settled.
-pub fn Board.revised(self, take knowledge: Knowledge) -> Board {
-  require knowledge.size() == @knowledge.size()
-  claim identical(result.knowledge, knowledge) and result.places() == @places()
-  claim every id: Id { result.has(id) == @has(id) }
-
-  settled = knowledge.best_first(@settled)
-  @rebuilt(knowledge, settled)
-}
-
-// The same items and places, once the answer about two of them has been retracted.
-pub fn Board.without(self, a: Id, b: Id) -> Board {
-  require a < @knowledge.size(), b < @knowledge.size()
-
-  @rebuilt(@knowledge.without(a, b), @settled)
-}
-
-// Enters every item again, and keeps as many settled as are known to be in the order given.
-fn Board.rebuilt(self, take knowledge: Knowledge, settled: [Id]) -> Board {
-  require knowledge.size() == @knowledge.size()
-  proved require is_permutation(settled, @settled)
-  claim identical(result.knowledge, knowledge) and result.places() == @places()
-  claim every id: Id { result.has(id) == @has(id) }
-
-  var board = Board.new(knowledge)
-  ids = board.entry_order(settled) + @pending
-  proof lists_each_once(self)
-  prove every id: Id { ids.count_of(id) == Int(@has(id)) }
-  for at, id in ids {
-    invariant every other: Id { board.has(other) == ids[..at].has(other) }
-
-    board.enter_at(id, board.pending.size)
-  }
-
-  board.set_places(@places())
-  board
 }
 
 // What's known of the item is kept, since other items' bounds may rest on it.
@@ -235,6 +185,6 @@ spec fn is_in_order(knowledge: Knowledge, ids: [Id]) -> Bool {
   }
 }
 
-spec fn can_settle(knowledge: Knowledge, settled: [Id], id: Id) -> Bool {
+pub spec fn can_settle(knowledge: Knowledge, settled: [Id], id: Id) -> Bool {
   every other in settled { knowledge.is_known(id, other) }
 }

@@ -41,10 +41,7 @@ pub fn Ranking.restore(snapshot: Snapshot<K>) -> Ranking<K> fails Refusal<K> {
 
   var ranking = Ranking.of_removed(snapshot.items)
   ranking.answer_all(snapshot.answers)
-  settled = ranking.entry_order(snapshot.settled)
-  prove if ranking.are_all_known(snapshot.settled) { ranking.are_all_known(settled) }
-  ranking.enter_all(settled)
-  ranking.enter_all(snapshot.pending)
+  ranking.set_items(snapshot.settled, snapshot.pending)
   ranking.set_asked(snapshot.asked + snapshot.unanswered)
   ranking.set_places(snapshot.places)
   ranking
@@ -84,46 +81,63 @@ fn Ranking.answer_all(edit self, answers: [Answer<K>]) fails Refusal<K> {
   }
 }
 
-fn Ranking.entry_order(self, keys: [K]) -> List<K> fails Refusal<K> {
-  claim succeeds == every key in keys { @ids.has(key) }
+fn Ranking.set_items(edit self, settled: [K], pending: [K]) fails Refusal<K> {
+  proved require @is_empty()
+  claim @only_moved_items(old self)
   claim if succeeds {
-    every key: K { result.has(key) == keys.has(key) }
+    every key: K { @has(key) == (settled.has(key) or pending.has(key)) }
   }
 
-  claim if succeeds and keys.all_distinct(key => key) { result.all_distinct(key => key) }
+  claim if succeeds and @are_all_known(settled) {
+    every key in settled { @is_settled(key) }
+  }
 
-  @keys_of(@board.entry_order(keys.map(key => @id_of(key))))
+  claim if (old self).are_added_once(settled) and (old self).are_added_once(pending) {
+    succeeds or any key in pending { settled.has(key) }
+  }
+
+  prove if @board.settled.first() is some(id) { @has(@keys[id]) }
+  prove @board.settled.is_empty()
+  keys = @keys_of(@board.entry_order(settled.map(key => @id_of(key)))) + pending
+  spec first = keys[..settled.size]
+  prove every key: K { first.has(key) == settled.has(key) }
+  ids = @distinct_ids(keys)
+  prove every at, key in first { @ids.get(key) == ids[at] }
+  prove if @are_all_known(settled) {
+    every at in 0..first.size { board.can_settle(@board.knowledge, ids[..at], ids[at]) }
+  }
+
+  @board.enter_all(ids)
+  prove if (old self).are_all_known(settled) {
+    every at in 0..first.size { @board.settled.has(ids[at]) }
+  }
 }
 
-// Those that don't settle get their turns in this order.
-fn Ranking.enter_all(edit self, keys: [K]) fails Refusal<K> {
-  claim @only_moved_items(old self) and @keeps_settled(old self)
+// Refuses the first key that was never added, or is listed again.
+fn Ranking.distinct_ids(self, keys: [K]) -> List<Id> fails Refusal<K> {
+  claim if @are_added_once(keys) { succeeds }
   claim if succeeds {
-    every key: K { @has(key) == ((old self).has(key) or keys.has(key)) }
+    result.all_distinct(id => id)
+      and result.size == keys.size
+      and every at, key in keys { @ids.get(key) == result[at] }
   }
 
-  claim if (old self).is_empty() and (old self).are_all_known(keys) { @is_all_settled() }
-  claim if keys.all_distinct(key => key) {
-    succeeds or any key in keys { not @ids.has(key) or (old self).has(key) }
+  claim if succeeds {
+    every key, id in @ids { result.has(id) == keys.has(key) }
   }
 
+  var ids = List<Id>(), seen = BitSet.new()
   for at, key in keys {
-    invariant @only_moved_items(old self) and @keeps_settled(old self)
-    invariant every other: K {
-      @has(other) == ((old self).has(other) or keys[..at].has(other))
-    }
-
-    invariant if (old self).is_empty() and (old self).are_all_known(keys) { @is_all_settled() }
+    invariant ids.size == at and every done, id in ids { @ids.get(keys[done]) == id }
+    invariant ids.all_distinct(id => id) and every id: Id { seen.has(id) == ids.has(id) }
 
     id = @id_of(key)
-    if @board.has(id) { fail :already_added(key) }
-    proof board.lists_each_once(@board)
-    prove every other in @board.settled {
-      @has(@keys[other]) and @verdict(key, @keys[other]) == @board.knowledge.verdict(id, other)
-    }
-
-    @board.enter_at(id, @board.pending.size)
+    if seen.has(id) { fail :already_added(key) }
+    seen.add(id)
+    ids.push(id)
   }
+
+  ids
 }
 
 fn Ranking.set_asked(edit self, asked: [Question<K>]) fails Refusal<K> {
@@ -150,8 +164,9 @@ spec fn Ranking.is_empty(self) -> Bool {
   every key: K { not @has(key) }
 }
 
-spec fn Ranking.is_all_settled(self) -> Bool {
-  every key: K { not @is_pending(key) }
+// Whether each key was added, and is listed once.
+spec fn Ranking.are_added_once(self, keys: [K]) -> Bool {
+  keys.all_distinct(key => key) and every key in keys { @ids.has(key) }
 }
 
 spec fn Ranking.is_blank(self) -> Bool { @is_empty() and @board.knowledge.links.is_empty() }

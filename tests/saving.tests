@@ -120,6 +120,15 @@ test "a snapshot that makes no sense is refused" {
   expect Ranking.restore(Snapshot { ..good, asked: [stray] }) fails :never_added("fern")
 }
 
+test "a snapshot with two faults in its lists of items is always refused for the same one" {
+  good = under_way().snapshot()
+  repeat_first: List<Text> = ["dune", "dune", "fern"]
+  expect Ranking.restore(Snapshot { ..good, settled: repeat_first }) fails :never_added("fern")
+  expect Ranking.restore(Snapshot { ..good, pending: repeat_first }) fails :already_added("dune")
+  both = Snapshot { ..good, settled: ["ash", "ash"], pending: ["fern"] }
+  expect Ranking.restore(both) fails :already_added("ash")
+}
+
 test "a snapshot with a question or an answer that pairs an item with itself is refused" {
   var ranking = Ranking<Text>.new()
   for key in ["A", "B"] { ranking.add(key) }
