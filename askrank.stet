@@ -314,7 +314,7 @@ pub fn Ranking.answer(edit self, first: K, verdict: Verdict, second: K) fails Re
   link = Link.of(@id_of(first), verdict, @id_of(second))
   if link.upper == link.lower { fail :compared_with_itself(first) }
   if @board.knowledge.contradicts(link) {
-    fail :contradicts(@chain_between(link.upper, link.lower))
+    fail :contradicts(@chain_between(@board.knowledge, link.upper, link.lower))
   }
 
   @board.learn(link)
@@ -376,13 +376,16 @@ pub fn Ranking.correct(edit self, first: K, verdict: Verdict, second: K) fails R
   if @board.knowledge.verdict(one, other) == verdict { return }
 
   // It's tried on a copy of the other answers, so that a refusal changes nothing.
-  var others = @other_answers(one, other)
-  others.answer(first, verdict, second)
+  var revised = @board.knowledge.without(one, other)
+  link = Link.of(one, verdict, other)
+  if revised.contradicts(link) { fail :contradicts(@chain_between(revised, one, other)) }
+  revised.learn(link)
+  proof board.lists_each_once(@board)
 
   // The new verdict may have turned settled items around, and they only stay settled if they're
   // listed in their new order.
-  settled = others.board.knowledge.best_first(@board.settled)
-  @board = @board.rebuilt(others.board.knowledge, settled)
+  settled = revised.best_first(@board.settled)
+  @board = @board.rebuilt(revised, settled)
   @questions.reopen(@board.knowledge)
 }
 
@@ -531,31 +534,6 @@ fn Ranking.register(edit self, take key: K) -> Id fails Refusal<K> {
   id
 }
 
-// A ranking with all the answers but the one about these two items, and none of the items in it.
-fn Ranking.other_answers(self, a: Id, b: Id) -> Ranking<K> {
-  require a < @keys.size, b < @keys.size
-  spec first = @keys[a]
-  spec second = @keys[b]
-
-  claim result.keys == @keys and identical(result.ids, @ids)
-  claim result.has_all_but(self, first, second)
-  claim every chain: List<Answer<K>> {
-    (if result.is_shortest_chain(chain, first, second) {
-      @is_shortest_detour(chain, first, second)
-    })
-      and if result.is_shortest_chain(chain, second, first) {
-        @is_shortest_detour(chain, second, first)
-      }
-  } by {
-    // The chain may lead either way.
-    chain_is_detour(self, result, chain, first, second)
-    chain_is_detour(self, result, chain, second, first)
-  }
-
-  board = Board.new(@board.knowledge.without(a, b))
-  Ranking { keys: @keys, ids: @ids, questions: Questions.of([], board.knowledge), board }
-}
-
 fn Ranking.keys_of(self, ids: [Id]) -> List<K> { ids.map(id => @keys[id]) }
 
 fn Ranking.keys_by_tier(self, tiers: [List<Id>]) -> List<List<K>> {
@@ -582,31 +560,47 @@ fn Ranking.answered_ids(self, first: K, second: K) -> (Id, Id) fails Refusal<K> 
   (one, other)
 }
 
-fn Ranking.chain_between(self, a: Id, b: Id) -> List<Answer<K>> {
-  require a != b, @board.knowledge.is_known(a, b)
+// Explains a verdict that's known from `knowledge`, which has all or some of the answers on record.
+fn Ranking.chain_between(self, knowledge: Knowledge, a: Id, b: Id) -> List<Answer<K>> {
+  require a != b, knowledge.is_known(a, b)
+  proved require knowledge.has_some_of(@board.knowledge)
 
-  if @board.knowledge.is_at_least(a, b) { @chain_down(a, b) } else { @chain_down(b, a) }
+  if knowledge.is_at_least(a, b) {
+    @chain_down(knowledge, a, b)
+  } else {
+    @chain_down(knowledge, b, a)
+  }
 }
 
-fn Ranking.chain_down(self, upper: Id, lower: Id) -> List<Answer<K>> {
-  require upper != lower, @board.knowledge.is_at_least(upper, lower)
-  claim @is_shortest_chain(result, @keys[upper], @keys[lower])
+fn Ranking.chain_down(self, knowledge: Knowledge, upper: Id, lower: Id) -> List<Answer<K>> {
+  require upper != lower, knowledge.is_at_least(upper, lower)
+  proved require knowledge.has_some_of(@board.knowledge)
+  spec top = @keys[upper]
+  spec bottom = @keys[lower]
+
+  claim if identical(knowledge, @board.knowledge) { @is_shortest_chain(result, top, bottom) }
+  claim if knowledge.has_all_but(@board.knowledge, upper, lower) {
+    @is_shortest_detour(result, top, bottom)
+  }
+
   claim every outcome: List<Int> {
-    if @fits(outcome, result) {
-      knowledge.verdict_in(outcome, upper, lower) == @board.knowledge.verdict(upper, lower)
-    }
+    if @fits(outcome, result) { @verdict_in(outcome, top, bottom) == @verdict(top, bottom) }
   } by {
-    chain_forces_verdict(self, outcome, result, @keys[upper], @keys[lower])
+    chain_forces_verdict(self, outcome, result, top, bottom)
   }
 
-  links = chains.shortest_chain(@board.knowledge, upper, lower)
+  links = chains.shortest_chain(knowledge, upper, lower)
   prove every other: List<Answer<K>> {
-    if @is_chain(other, @keys[upper], @keys[lower]) { links.size <= other.size }
+    if @is_chain_in(knowledge, other, top, bottom) { links.size <= other.size }
   } by {
-    chain_has_links(self, other, upper, lower)
+    chain_has_links(self, knowledge, other, upper, lower)
   }
 
-  links.map(link => @answer_of(link))
+  chain = links.map(link => @answer_of(link))
+  prove @is_chain_in(knowledge, chain, top, bottom)
+  proof shortest_in_all(self, knowledge, chain, top, bottom)
+  proof shortest_in_others(self, knowledge, chain, upper, lower)
+  chain
 }
 
 fn Ranking.answer_of(self, link: Link) -> Answer<K> {

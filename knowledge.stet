@@ -300,6 +300,18 @@ pub spec fn Knowledge.was_told(self, first: Id, verdict: Verdict, second: Id) ->
     or (verdict != :beats and @links.has(Link { upper: second, lower: first, is_tie }))
 }
 
+// Whether it has the same items as `whole`, and no answer that `whole` lacks.
+pub spec fn Knowledge.has_some_of(self, whole: Knowledge) -> Bool {
+  @size() == whole.size() and every link in @links { whole.links.has(link) }
+}
+
+// Whether it has just the answers that `whole` has about the other pairs.
+pub spec fn Knowledge.has_all_but(self, whole: Knowledge, a: Id, b: Id) -> Bool {
+  every link: Link {
+    @links.has(link) == (whole.links.has(link) and not link.is_between(a, b))
+  }
+}
+
 // An *outcome* is one way that all the items could end up ranked. It gives each item a score. The
 // lower score wins, and equal scores tie.
 pub spec fn fits(outcome: [Int], link: Link) -> Bool {

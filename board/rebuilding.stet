@@ -6,21 +6,16 @@ part of board
 
 // The same items and places, with other answers. `settled` lists the items that had settled, and as
 // many stay settled as are known to be in that order.
-pub fn Board.rebuilt(self, take knowledge: Knowledge, settled: [Id]) -> Board {
+internal fn Board.rebuilt(self, take knowledge: Knowledge, settled: [Id]) -> Board {
   require knowledge.size() == @knowledge.size()
+  proved require is_permutation(settled, @settled)
+  claim never panics
   claim identical(result.knowledge, knowledge) and result.places() == @places()
-  claim if is_permutation(settled, @settled) {
-    every id: Id { result.has(id) == @has(id) }
-  }
+  claim every id: Id { result.has(id) == @has(id) }
 
   var board = Board.new(knowledge)
-  ids = board.entry_order(settled)
   proof lists_each_once(self)
-  prove if is_permutation(settled, @settled) {
-    ids.all_distinct(id => id) and every id in ids { @settled.has(id) and not @pending.has(id) }
-  }
-
-  board.enter_all(ids)
+  board.enter_all(board.entry_order(settled))
   board.enter_all(@pending)
   board.set_places(@places())
   board
@@ -38,7 +33,9 @@ pub fn Board.entry_order(self, ids: [Id]) -> List<Id> {
 }
 
 // Those that don't settle get their turns in this order.
-pub fn Board.enter_all(edit self, ids: [Id]) {
+internal fn Board.enter_all(edit self, ids: [Id]) {
+  proved require @can_enter(ids)
+  claim never panics
   claim every id: Id { @has(id) == ((old self).has(id) or ids.has(id)) }
   claim identical(@knowledge, old @knowledge)
   claim if (old @settled).is_empty() { @has_settled_known(ids) }
@@ -54,6 +51,12 @@ pub fn Board.enter_all(edit self, ids: [Id]) {
 
     @enter_at(id, @pending.size)
   }
+}
+
+// The claims above are written in terms of these definitions.
+
+spec fn Board.can_enter(self, ids: [Id]) -> Bool {
+  ids.all_distinct(id => id) and every id in ids { id < @knowledge.size() and not @has(id) }
 }
 
 // Whether each item that's known against all those listed before it has settled.

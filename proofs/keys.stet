@@ -13,16 +13,44 @@ pub proof fn allows_what_fits<K: Key + Copy + Owned>(ranking: Ranking<K>, outcom
   }
 }
 
+// A chain that only uses the answers in `knowledge`.
+spec fn Ranking.is_chain_in(
+  self,
+  knowledge: Knowledge,
+  chain: [Answer<K>],
+  upper: K,
+  lower: K,
+) -> Bool {
+  @is_chain(chain, upper, lower) and every answer in chain {
+    @ids.get(answer.first) is some(a)
+      and @ids.get(answer.second) is some(b)
+      and knowledge.was_told(a, answer.verdict, b)
+  }
+}
+
+spec fn Ranking.is_shortest_in(
+  self,
+  knowledge: Knowledge,
+  chain: [Answer<K>],
+  upper: K,
+  lower: K,
+) -> Bool {
+  @is_chain_in(knowledge, chain, upper, lower) and every other: List<Answer<K>> {
+    if @is_chain_in(knowledge, other, upper, lower) { chain.size <= other.size }
+  }
+}
+
 proof fn chain_has_links<K: Key + Copy + Owned>(
   ranking: Ranking<K>,
+  knowledge: Knowledge,
   chain: [Answer<K>],
   upper: Id,
   lower: Id,
 ) {
   require upper < ranking.keys.size, lower < ranking.keys.size, chain.size <= 1 << 48
-  require ranking.is_chain(chain, ranking.keys[upper], ranking.keys[lower])
+  require ranking.is_chain_in(knowledge, chain, ranking.keys[upper], ranking.keys[lower])
   claim any links: List<Link> {
-    links.size == chain.size and chains.is_chain(ranking.board.knowledge, links, upper, lower)
+    links.size == chain.size and chains.is_chain(knowledge, links, upper, lower)
   }
 
   links = chain.map(answer => Link {
@@ -31,24 +59,47 @@ proof fn chain_has_links<K: Key + Copy + Owned>(
     is_tie: answer.verdict == :ties,
   })
 
-  prove chains.is_chain(ranking.board.knowledge, links, upper, lower)
+  prove chains.is_chain(knowledge, links, upper, lower)
 }
 
-// The chains that are left when an answer is taken out are just the detours around it.
-proof fn chain_is_detour<K: Key + Copy + Owned>(
-  whole: Ranking<K>,
-  others: Ranking<K>,
+proof fn shortest_in_all<K: Key + Copy + Owned>(
+  ranking: Ranking<K>,
+  knowledge: Knowledge,
   chain: [Answer<K>],
   upper: K,
   lower: K,
 ) {
-  require others.has_all_but(whole, upper, lower)
-  claim if others.is_shortest_chain(chain, upper, lower) {
-    whole.is_shortest_detour(chain, upper, lower)
+  require ranking.is_shortest_in(knowledge, chain, upper, lower)
+  claim if identical(knowledge, ranking.board.knowledge) {
+    ranking.is_shortest_chain(chain, upper, lower)
+  }
+}
+
+// The chains that are left without one answer are just the detours around it.
+proof fn shortest_in_others<K: Key + Copy + Owned>(
+  ranking: Ranking<K>,
+  knowledge: Knowledge,
+  chain: [Answer<K>],
+  upper: Id,
+  lower: Id,
+) {
+  require upper < ranking.keys.size, lower < ranking.keys.size
+
+  spec top = ranking.keys[upper]
+  spec bottom = ranking.keys[lower]
+
+  require ranking.is_shortest_in(knowledge, chain, top, bottom)
+
+  claim if knowledge.has_all_but(ranking.board.knowledge, upper, lower) {
+    ranking.is_shortest_detour(chain, top, bottom)
   }
 
-  prove every other: List<Answer<K>> {
-    if whole.is_detour(other, upper, lower) { others.is_chain(other, upper, lower) }
+  if knowledge.has_all_but(ranking.board.knowledge, upper, lower) {
+    prove every other: List<Answer<K>> {
+      if ranking.is_detour(other, top, bottom) {
+        ranking.is_chain_in(knowledge, other, top, bottom)
+      }
+    }
   }
 }
 
