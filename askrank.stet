@@ -10,7 +10,8 @@ import json { Json }
 import ./board { Board }
 import ./chains
 import ./knowledge { Id, Knowledge, Link }
-import ./questions { Pair, Questions }
+import ./pair { Pair, is_about }
+import ./questions { Questions }
 
 const no_limit = Size.largest()
 
@@ -90,9 +91,9 @@ pub type Ranking<K: Key + Copy + Owned> {
   claim @keys.size == @board.knowledge.size()
   claim every id, key in @keys { @ids.get(key) == id }
   claim every key, id in @ids { id < @keys.size and @keys[id] == key }
-  claim every pair in @questions.asked { pair.item < @keys.size and pair.pivot < @keys.size }
+  claim every pair in @questions.asked { pair.item < @keys.size and pair.opponent < @keys.size }
   // Every question and every answer is about two different items.
-  claim every pair in @questions.asked { pair.item != pair.pivot }
+  claim every pair in @questions.asked { pair.item != pair.opponent }
   claim every link in @board.knowledge.links { link.upper != link.lower }
   claim @questions.is_valid(@board.knowledge)
   // An answer that's accepted holds until an answer is corrected or retracted.
@@ -253,7 +254,7 @@ pub fn Ranking.ask(edit self, limit: Size = no_limit, crowding: Size = 4) -> Lis
   prove every pair in open { @open_questions().has(@question_of(pair)) }
   prove every pair in open {
     every key: K {
-      if @ids.get(key) is some(id) and questions.is_about(@board.knowledge, pair, id) {
+      if @ids.get(key) is some(id) and is_about(@board.knowledge, pair, id) {
         @verdict(key, @question_of(pair).first) == :ties
           or @verdict(key, @question_of(pair).second) == :ties
       }
@@ -525,8 +526,8 @@ fn Ranking.register(edit self, take key: K) -> Id fails Refusal<K> {
   id = @board.register()
   proof filter_same(
     @questions.asked,
-    pair => not (old @board.knowledge).is_known(pair.item, pair.pivot),
-    pair => not @board.knowledge.is_known(pair.item, pair.pivot),
+    pair => not (old @board.knowledge).is_known(pair.item, pair.opponent),
+    pair => not @board.knowledge.is_known(pair.item, pair.opponent),
   )
 
   @ids[key] = id
@@ -608,5 +609,5 @@ fn Ranking.answer_of(self, link: Link) -> Answer<K> {
 }
 
 fn Ranking.question_of(self, pair: Pair) -> Question<K> {
-  Question { first: @keys[pair.item], second: @keys[pair.pivot] }
+  Question { first: @keys[pair.item], second: @keys[pair.opponent] }
 }

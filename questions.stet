@@ -8,16 +8,8 @@ import bitset { BitSet }
 import ./board { Board, someone_can_be_asked }
 import ./knockout { Knockout }
 import ./knowledge { Id, Knowledge }
+import ./pair { Pair, are_distinct, is_about, is_needed, is_same_pair, is_same_question }
 import ./search { Search }
-
-// When it's asked, `item` is pending. `pivot` is settled, or is its rival in a knockout.
-pub data Pair { item: Id, pivot: Id }
-
-fn Pair.unordered(self) -> (Id, Id) { (min(@item, @pivot), max(@item, @pivot)) }
-
-fn Pair.is_in_running(self, board: Board) -> Bool {
-  board.is_in_running(@item) and board.is_in_running(@pivot)
-}
 
 pub type Questions {
   // Every pair that's been asked, oldest first. None is forgotten, since its answer may be needed
@@ -46,7 +38,7 @@ pub fn Questions.of(pairs: [Pair], knowledge: Knowledge) -> Questions {
     if seen.add(pair.unordered()) { asked.push(pair) }
   }
 
-  unanswered = asked.filter(pair => not knowledge.is_known(pair.item, pair.pivot))
+  unanswered = asked.filter(pair => not knowledge.is_known(pair.item, pair.opponent))
   Questions { asked, unanswered }
 }
 
@@ -60,7 +52,7 @@ pub fn Questions.open(self, board: Board) -> List<Pair> {
 
   claim if @is_valid(board.knowledge) { are_distinct(result) } by {
     // The pairs that were asked are distinct, so those that aren't known are too.
-    filter_keeps_distinct(@asked, pair => not board.knowledge.is_known(pair.item, pair.pivot))
+    filter_keeps_distinct(@asked, pair => not board.knowledge.is_known(pair.item, pair.opponent))
 
     // That gives `unanswered`, which is filtered in turn.
     filter_keeps_distinct(@unanswered, pair => pair.is_in_running(board))
@@ -91,8 +83,8 @@ pub fn Questions.ask(edit self, board: Board, limit: Size, crowding: Size) -> Li
     invariant are_all_in(waiting, open)
 
     waiting.add(pair.item)
-    waiting.add(pair.pivot)
-    crowds.increment(pair.pivot)
+    waiting.add(pair.opponent)
+    crowds.increment(pair.opponent)
   }
 
   search = Search.of(board, crowding)
@@ -127,12 +119,12 @@ pub fn Questions.ask(edit self, board: Board, limit: Size, crowding: Size) -> Li
       rival = field.rival(board, at, waiting)
     }
 
-    pivot = (rival else search.pivot(board, item, crowds)) else continue
-    pair = Pair { item, pivot }
+    opponent = (rival else search.pivot(board, item, crowds)) else continue
+    pair = Pair { item, opponent }
     if open.any(other => is_same_question(board.knowledge, pair, other)) { continue }
 
-    waiting.add(pivot)
-    crowds.increment(pivot)
+    waiting.add(opponent)
+    crowds.increment(opponent)
     open.push(pair)
     chosen.push(pair)
   }
@@ -145,49 +137,24 @@ pub fn Questions.ask(edit self, board: Board, limit: Size, crowding: Size) -> Li
 
 // Drops each question whose answer has been given, or follows from those that have.
 pub fn Questions.drop_known(edit self, knowledge: Knowledge) {
-  @unanswered.retain(pair => not knowledge.is_known(pair.item, pair.pivot))
+  @unanswered.retain(pair => not knowledge.is_known(pair.item, pair.opponent))
 }
 
 // Looks again at every question, since one that was closed may not be known once an answer is gone.
 pub fn Questions.reopen(edit self, knowledge: Knowledge) {
-  @unanswered = @asked.filter(pair => not knowledge.is_known(pair.item, pair.pivot))
-}
-
-// Items that tie can stand in for each other, so two different pairs may have to get one answer.
-fn is_same_question(knowledge: Knowledge, a: Pair, b: Pair) -> Bool {
-  (knowledge.ties(a.item, b.item) and knowledge.ties(a.pivot, b.pivot))
-    or (knowledge.ties(a.item, b.pivot) and knowledge.ties(a.pivot, b.item))
+  @unanswered = @asked.filter(pair => not knowledge.is_known(pair.item, pair.opponent))
 }
 
 // Whether no pair was asked twice, and `unanswered` has kept up with what's known.
 pub spec fn Questions.is_valid(self, knowledge: Knowledge) -> Bool {
   are_distinct(@asked)
-    and @unanswered == @asked.filter(pair => not knowledge.is_known(pair.item, pair.pivot))
-}
-
-pub spec fn is_needed(board: Board, pair: Pair) -> Bool {
-  pair.is_in_running(board) and not board.knowledge.is_known(pair.item, pair.pivot)
-}
-
-// Whether a pair has this item, or one that ties with it.
-pub spec fn is_about(knowledge: Knowledge, pair: Pair, id: Id) -> Bool {
-  knowledge.ties(id, pair.item) or knowledge.ties(id, pair.pivot)
+    and @unanswered == @asked.filter(pair => not knowledge.is_known(pair.item, pair.opponent))
 }
 
 spec fn are_all_in(ids: BitSet, pairs: [Pair]) -> Bool {
   every id: Id {
     if ids.has(id) {
-      any pair in pairs { id == pair.item or id == pair.pivot }
+      any pair in pairs { id == pair.item or id == pair.opponent }
     }
-  }
-}
-
-pub spec fn is_same_pair(a: Pair, b: Pair) -> Bool {
-  (a.item == b.item and a.pivot == b.pivot) or (a.item == b.pivot and a.pivot == b.item)
-}
-
-pub spec fn are_distinct(pairs: [Pair]) -> Bool {
-  every j in 0..pairs.size {
-    every i in 0..j { not is_same_pair(pairs[i], pairs[j]) }
   }
 }

@@ -153,8 +153,8 @@ fn Ranking.set_asked(edit self, asked: [Question<K>]) fails Refusal<K> {
 }
 
 fn Ranking.pair_of(self, question: Question<K>) -> Pair fails Refusal<K> {
-  pair = Pair { item: @id_of(question.first), pivot: @id_of(question.second) }
-  if pair.item == pair.pivot { fail :compared_with_itself(question.first) }
+  pair = Pair { item: @id_of(question.first), opponent: @id_of(question.second) }
+  if pair.item == pair.opponent { fail :compared_with_itself(question.first) }
   pair
 }
 

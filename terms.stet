@@ -48,8 +48,8 @@ pub spec fn Ranking.is_tiered(self, tiers: [List<K>]) -> Bool {
 // Whether `ask` has returned this question, this way round.
 pub spec fn Ranking.was_asked(self, first: K, second: K) -> Bool {
   @ids.get(first) is some(item)
-    and @ids.get(second) is some(pivot)
-    and @questions.asked.has(Pair { item, pivot })
+    and @ids.get(second) is some(opponent)
+    and @questions.asked.has(Pair { item, opponent })
 }
 
 pub spec fn Ranking.is_open(self, first: K, second: K) -> Bool {
