@@ -379,7 +379,10 @@ pub fn Ranking.correct(edit self, first: K, verdict: Verdict, second: K) fails R
   // It's tried on a copy of the other answers, so that a refusal changes nothing.
   var revised = @board.knowledge.without(one, other)
   link = Link.of(one, verdict, other)
-  if revised.contradicts(link) { fail :contradicts(@chain_between(revised, one, other)) }
+  if revised.contradicts(link) {
+    fail :contradicts(@chain_between(revised, link.upper, link.lower))
+  }
+
   revised.learn(link)
   proof board.lists_each_once(@board)
 

@@ -96,6 +96,18 @@ test "a correction that contradicts other answers is refused with a chain of tho
   expect spelled(ranking.order()) == "C A B"
 }
 
+test "a chain of ties starts at the item that the refused correction says is better" {
+  var ranking = judged("ABC", "")
+  for (first, second) in [("A", "C"), ("A", "B"), ("B", "C")] {
+    ranking.answer(first, :ties, second)
+  }
+
+  (first, verdict, second) = each(("C", Verdict.beats, "A"), ("A", Verdict.loses_to, "C"))
+  var refused_with = List<Answer<Text>>()
+  ranking.correct(first, verdict, second) catch :contradicts(chain) { refused_with = chain }
+  expect refused_with == [tie("C", "B"), tie("B", "A")]
+}
+
 test "the old verdict is refused if it comes again" {
   var ranking = judged("AB", "AB")
   ranking.correct("B", :beats, "A")
