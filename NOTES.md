@@ -42,6 +42,9 @@ retracted by `retract`, or by restoring a snapshot that leaves it out.
   same best rank and as many wins and ties: the best rank goes first, and then the fewest of those.
 - A pending item in the running that has lost to all the settled ones in the running, and has no rival in a
   knockout, gets no question until another has settled, or is back in.
+- An item that may still go either side of n settled ones isn't asked about one that's already the second item of
+  n + `crowding` open questions. Until it has beaten a settled one, its n also counts the pending items that
+  are out of the running, but n is never more than twice the defeats that would put the settled one out.
 - Two questions that only differ by items that tie count as the same only while the first is open, so judges
   can be asked what amounts to one question twice. If X was asked about B, and B is removed, X may be asked
   about an A that ties with B. If B is then put back, both are open.

@@ -196,14 +196,10 @@ pub fn Ranking.in_running(self) -> List<K> {
 // items in the running. A pending item gets one question at a time, so call this again after
 // answers come in.
 //
-// It holds back questions that would probably be wasted. An item that may still go either side of n
-// settled ones isn't asked about one that already has n + `crowding` questions out. Raise
-// `crowding` to keep more judges busy at the start, at the cost of more questions in all. Until an
-// item has beaten a settled one, its n also counts the pending items that are out of the running.
-// But n is never more than twice the defeats that would put the settled one out.
-//
-// With places set, a large field is thinned out by a knockout, which pairs pending items. Raising
-// `crowding` then lets more of those that have fallen behind take part at once.
+// `crowding` is how many judges you want to keep busy. Once more questions than that are open, it
+// may hold back those that would probably be wasted. Leave it out unless judges are left idle, and
+// then pass the number of judges. A larger number usually takes fewer rounds, and more questions in
+// all.
 pub fn Ranking.ask(edit self, limit: Size = no_limit, crowding: Size = 4) -> List<Question<K>> {
   claim never panics
   claim result.size <= limit
@@ -248,6 +244,7 @@ pub fn Ranking.ask(edit self, limit: Size = no_limit, crowding: Size = 4) -> Lis
   }
 
   pairs = @questions.ask(@board, limit, crowding)
+  prove every pair in pairs { pair.item < @keys.size and pair.opponent < @keys.size }
   proof board.someone_can_be_asked(@board)
   spec open = @questions.open(@board)
   prove @open_questions().size == open.size

@@ -1,14 +1,13 @@
 // Chooses the questions to ask, and remembers all that it has asked.
 //
-// A pending item gets one question at a time. It meets a rival if there's a knockout and one is
-// free, and otherwise it searches the settled order.
+// Each call of `ask` is a round, which either a knockout or the search fills with questions.
 part proofs/questions
 
-import bitset { BitSet }
 import ./board { Board, someone_can_be_asked }
 import ./knockout { Knockout }
 import ./knowledge { Id, Knowledge }
-import ./pair { Pair, are_distinct, is_about, is_needed, is_same_pair, is_same_question }
+import ./pair { Pair, are_distinct, is_about, is_needed, is_same_pair }
+import ./round { Round }
 import ./search { Search }
 
 pub type Questions {
@@ -63,6 +62,7 @@ pub fn Questions.open(self, board: Board) -> List<Pair> {
 
 // Returns up to `limit` new questions, for pending items that aren't waiting for an answer.
 pub fn Questions.ask(edit self, board: Board, limit: Size, crowding: Size) -> List<Pair> {
+  claim never panics
   claim if (old self).is_valid(board.knowledge) { @is_valid(board.knowledge) }
   claim @asked == old @asked + result and result.size <= limit
   claim every pair in result { is_needed(board, pair) }
@@ -77,58 +77,14 @@ pub fn Questions.ask(edit self, board: Board, limit: Size, crowding: Size) -> Li
     someone_can_be_asked(board)
   }
 
-  var open = @open(board), waiting = BitSet.new(), crowds = Map<Id, Int>()
-  for at, pair in open {
-    invariant every _, crowd in crowds { 0 <= crowd <= at }
-    invariant are_all_in(waiting, open)
-
-    waiting.add(pair.item)
-    waiting.add(pair.opponent)
-    crowds.increment(pair.opponent)
+  var round = Round.new(@open(board), limit, crowding)
+  if Knockout.of(board) is some(knockout) {
+    knockout.fill(board, edit round)
+  } else {
+    Search.of(board).fill(board, edit round)
   }
 
-  search = Search.of(board, crowding)
-  knockout = Knockout.of(board)
-  turns = if knockout is some(field) { field.entrants[..] } else { board.pending[..] }
-  var chosen = List<Pair>()
-  for at, item in turns {
-    invariant open == @open(board) + chosen
-    invariant are_all_in(waiting, open)
-    invariant every _, crowd in crowds { 0 <= crowd <= open.size }
-    invariant if open.size <= crowding {
-      every done in turns[..at] {
-        not board.can_be_asked(done) or any pair in open { is_about(board.knowledge, pair, done) }
-      }
-    }
-
-    invariant chosen.size <= limit and are_distinct(chosen)
-    invariant every pair in chosen { is_needed(board, pair) and open.has(pair) }
-    invariant every pair in @unanswered {
-      if pair.is_in_running(board) { open.has(pair) }
-    }
-
-    invariant every pair in chosen {
-      every other in @unanswered { not is_same_pair(pair, other) }
-    }
-
-    if chosen.size >= limit { break }
-    if waiting.has(item) or not board.is_in_running(item) { continue }
-    var rival: Id? = none
-    if knockout is some(field) {
-      if field.holds_back(board, item, open.size - crowding) { continue }
-      rival = field.rival(board, at, waiting)
-    }
-
-    opponent = (rival else search.pivot(board, item, crowds)) else continue
-    pair = Pair { item, opponent }
-    if open.any(other => is_same_question(board.knowledge, pair, other)) { continue }
-
-    waiting.add(opponent)
-    crowds.increment(opponent)
-    open.push(pair)
-    chosen.push(pair)
-  }
-
+  chosen = round.finish()
   proof filter_all(chosen, pair => pair.is_in_running(board))
   @asked.extend(chosen)
   @unanswered.extend(chosen)
@@ -149,12 +105,4 @@ pub fn Questions.reopen(edit self, knowledge: Knowledge) {
 pub spec fn Questions.is_valid(self, knowledge: Knowledge) -> Bool {
   are_distinct(@asked)
     and @unanswered == @asked.filter(pair => not knowledge.is_known(pair.item, pair.opponent))
-}
-
-spec fn are_all_in(ids: BitSet, pairs: [Pair]) -> Bool {
-  every id: Id {
-    if ids.has(id) {
-      any pair in pairs { id == pair.item or id == pair.opponent }
-    }
-  }
 }
