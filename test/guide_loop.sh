@@ -4,30 +4,33 @@ set -eu
 
 . test/new_project.sh
 
-# Its passes are counted, so that a loop which spins fails at once.
-loop=$(sed -n '/^  while /,/^  }/p' "$package/README.md" |
-  awk '{ print } NR == 1 { print "    passes += 1; expect passes <= 100" }')
+# Only the first example's is taken. Its passes are counted, so that a loop which spins fails at once.
+loop=$(sed -n '/^  while /,$p' "$package/README.md" |
+  awk '{ print } NR == 1 { print "    passes += 1; expect passes <= 100" } /^  }/ { exit }')
 
 cat > src/main.tests <<END
 import local/askrank { Question, Ranking, Verdict }
 
-// In the guide, the larger number wins.
-fn run_guide_loop(edit entries: Ranking<Int>) {
+fn judge(question: Question<Int>) -> Verdict {
+  if question.first > question.second { :beats } else { :loses_to }
+}
+
+fn run_guide_loop(edit ranking: Ranking<Int>) {
   var passes = 0
 $loop
 }
 
 test "the loop ends after a correction has reopened a question" {
   (a, b, c) = (2, 1, 3)
-  var entries = Ranking<Int>.new()
-  for key in [a, b, c] { entries.add(key) }
-  _ = entries.ask()
-  entries.answer(a, :beats, b)
-  entries.answer(b, :beats, c)
-  entries.correct(c, :beats, b)
-  expect entries.ask() == [] and entries.open_questions() == [Question { first: c, second: a }]
-  run_guide_loop(edit entries)
-  expect entries.order() == [[c], [a], [b]]
+  var ranking = Ranking<Int>.new()
+  for key in [a, b, c] { ranking.add(key) }
+  _ = ranking.ask()
+  ranking.answer(a, :beats, b)
+  ranking.answer(b, :beats, c)
+  ranking.correct(c, :beats, b)
+  expect ranking.ask() == [] and ranking.open_questions() == [Question { first: c, second: a }]
+  run_guide_loop(edit ranking)
+  expect ranking.order() == [[c], [a], [b]]
 }
 
 type Entry = Int where 0 <= it < 5
@@ -42,25 +45,25 @@ type Step =
   | retract(Entry, Entry)
   | run_loop
 
-fn take_step(edit entries: Ranking<Int>, step: Step) {
+fn take_step(edit ranking: Ranking<Int>, step: Step) {
   match step {
-    :ask => _ = entries.ask()
-    :remove(key) => entries.remove(key)
-    :put_back(key) => _ = entries.put_back(key)
-    :set_places(places) => entries.set_places(places)
-    :answer(a, verdict, b) => entries.answer(a, verdict, b) catch _ {}
-    :correct(a, verdict, b) => entries.correct(a, verdict, b) catch _ {}
-    :retract(a, b) => entries.retract(a, b) catch _ {}
-    :run_loop => run_guide_loop(edit entries)
+    :ask => _ = ranking.ask()
+    :remove(key) => ranking.remove(key)
+    :put_back(key) => _ = ranking.put_back(key)
+    :set_places(places) => ranking.set_places(places)
+    :answer(a, verdict, b) => ranking.answer(a, verdict, b) catch _ {}
+    :correct(a, verdict, b) => ranking.correct(a, verdict, b) catch _ {}
+    :retract(a, b) => ranking.retract(a, b) catch _ {}
+    :run_loop => run_guide_loop(edit ranking)
   }
 }
 
 test "the loop completes the ranking, whatever came before" (steps: List<Step>) {
-  var entries = Ranking<Int>.new()
-  for key in 0..5 { entries.add(key) }
-  for step in steps { take_step(edit entries, step) }
-  run_guide_loop(edit entries)
-  expect entries.is_complete()
+  var ranking = Ranking<Int>.new()
+  for key in 0..5 { ranking.add(key) }
+  for step in steps { take_step(edit ranking, step) }
+  run_guide_loop(edit ranking)
+  expect ranking.is_complete()
 }
 END
 

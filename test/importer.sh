@@ -1,39 +1,24 @@
 #!/bin/sh
-# Runs README.md's examples in a project of its own, as a user would.
+# Runs README.md's examples in a project of its own, as a user would, and checks that each prints
+# what README.md shows.
 set -eu
 
 . test/new_project.sh
 
-# Takes an example's number, and reads what it should print.
-check_example() {
-  awk -v wanted="$1" '/^```/ { inside = /stet/ && ++seen == wanted; next } inside' \
-    "$package/README.md" > src/main.stet
+# Prints one of README.md's blocks, given its language and its number among those.
+block() {
+  awk -v fence="\`\`\`$1" -v wanted="$2" \
+    '/^```/ { inside = $0 == fence && ++seen == wanted; next } inside' "$package/README.md"
+}
+
+examples=$(grep -c '^```stet$' "$package/README.md")
+for number in $(seq "$examples"); do
+  block stet "$number" > src/main.stet
+  if grep -q '^import io$' src/main.stet; then stet needs src/main.stet --fix; fi
   stet run src/main.stet > printed < /dev/null
-  diff - printed
+  block text "$number" | diff - printed
 
   # A `proved require` in the wrong place makes every importer prove our claims again.
   stet prove > proved 2>&1 || { cat proved; exit 1; }
   if grep '^Proved' proved; then exit 1; fi
-}
-
-check_example 1 <<'END'
-Salt or Tides?
-Moths or Tides?
-Moths will rank 1 to 2
-[["Moths"], ["Tides"], ["Salt"]]
-it contradicts earlier answers: Moths beats Tides, Tides beats Salt
-END
-
-check_example 2 <<'END'
-[[93], [87]]
-[87, 93]
-END
-
-check_example 3 <<'END'
-Salt or Tides?
-there's no answer about Tides and Salt to correct
-END
-
-check_example 4 <<'END'
-[["Tides", "Moths", "Salt"]]
-END
+done
