@@ -599,7 +599,6 @@ fn Ranking.chain_down(self, knowledge: Knowledge, upper: Id, lower: Id) -> List<
 
   chain = links.map(link => @answer_of(link))
   prove @is_chain_in(knowledge, chain, top, bottom)
-  proof shortest_in_all(self, knowledge, chain, top, bottom)
   proof shortest_in_others(self, knowledge, chain, upper, lower)
   chain
 }

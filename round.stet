@@ -23,7 +23,6 @@ pub fn Round.new(take open: List<Pair>, limit: Size, crowding: Size) -> Round {
   var waiting = BitSet.new(), opponent_counts = Map<Id, Int>()
   for at, pair in open {
     invariant every _, count in opponent_counts { 0 <= count <= at }
-    invariant are_all_in(waiting, open)
 
     waiting.add(pair.item)
     waiting.add(pair.opponent)

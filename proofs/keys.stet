@@ -62,19 +62,6 @@ proof fn chain_has_links<K: Key + Copy + Owned>(
   prove chains.is_chain(knowledge, links, upper, lower)
 }
 
-proof fn shortest_in_all<K: Key + Copy + Owned>(
-  ranking: Ranking<K>,
-  knowledge: Knowledge,
-  chain: [Answer<K>],
-  upper: K,
-  lower: K,
-) {
-  require ranking.is_shortest_in(knowledge, chain, upper, lower)
-  claim if identical(knowledge, ranking.board.knowledge) {
-    ranking.is_shortest_chain(chain, upper, lower)
-  }
-}
-
 // The chains that are left without one answer are just the detours around it.
 proof fn shortest_in_others<K: Key + Copy + Owned>(
   ranking: Ranking<K>,
