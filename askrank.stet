@@ -381,6 +381,7 @@ pub fn Ranking.correct(edit self, first: K, verdict: Verdict, second: K) fails R
   }
 
   revised.learn(link)
+  prove every kept in revised.links { kept.upper != kept.lower }  // It shortens the proof.
   proof board.lists_each_once(@board)
 
   // The new verdict may have turned settled items around, and they only stay settled if they're

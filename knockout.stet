@@ -30,6 +30,7 @@ pub fn Knockout.of(board: Board) -> Knockout? {
 // Those with the most lives go first, and among them, those with the fewest wins. Otherwise one
 // item could beat all the rest in turn, and they'd all be level again once it had its place.
 fn seed(board: Board, edit entrants: [Id]) {
+  proved require every id in entrants { board.has(id) }
   claim is_permutation(entrants, old entrants)
 
   // Both sorts have to be stable. The second keeps the order of the first among equal lives, and
