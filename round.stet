@@ -41,7 +41,7 @@ pub fn Round.is_waiting(self, id: Id) -> Bool { @waiting.has(id) }
 pub fn Round.questions_against(self, id: Id) -> Int { @opponent_counts.get(id) else 0 }
 
 // Chooses a pair, unless the answer to an open question would answer it too.
-pub fn Round.offer(edit self, board: Board, pair: Pair) {
+pub inline fn Round.offer(edit self, board: Board, pair: Pair) {
   claim @limit == old @limit and @crowding == old @crowding
   claim if (old @open).any(other => is_same_question(board.knowledge, pair, other)) {
     identical(self, old self)

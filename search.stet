@@ -29,7 +29,7 @@ internal fn Search.fill(self, board: Board, edit round: Round) {
 }
 
 // Returns the settled item to compare a pending one with, or none if it has to wait.
-pub fn Search.pivot(self, board: Board, item: Id, round: Round) -> Id? {
+pub inline fn Search.pivot(self, board: Board, item: Id, round: Round) -> Id? {
   claim if @is_for(board) and board.pending.has(item) and result is some(id) {
     board.is_in_running(id) and not board.knowledge.is_known(item, id)
   }
